@@ -1,0 +1,84 @@
+const example: [u8] = embed "../examples/alpine.json"
+const sample_size = 40_000
+
+fn one_line(claims_per_year: Frequency, severity: Severity) -> Model {
+  Model { name: "Test", currency: "CHF", lines: [Line { name: "A", claims_per_year, severity }] }
+}
+
+fn fixed(amount: model.Amount) -> Severity { :fixed(model.Fixed { amount }) }
+
+// Whether `hits` out of `sample_size` is within five standard deviations of this probability.
+fn is_likely(hits: Int, probability: F64) -> Bool {
+  expected = F64(sample_size) * probability
+  (F64(hits) - expected).abs() <= 5.0 * (expected * (1.0 - probability)).sqrt()
+}
+
+fn sizes(severity: Severity) -> List<F64> {
+  var rng = random.new(1)
+  List.filled_by(sample_size, _ => draw_size(edit rng, severity))
+}
+
+test "a year's loss doesn't depend on how the years are split" (seed: Int, cut: u8) {
+  alpine = model.parse(example)
+  middle = Int(cut) + 1
+  expect losses(alpine, seed, Span { start: 0, end: 300 })
+    == losses(alpine, seed, Span { start: 0, end: middle })
+      + losses(alpine, seed, Span { start: middle, end: 300 })
+}
+
+// If this fails, every saved run has become another model version, and can't be resumed.
+test "the example's years and version stay the same" {
+  alpine = model.parse(example)
+  expect losses(alpine, 1, Span { start: 0, end: 3 }) == [21301348, 19693014, 8450601]
+  expect model_version(alpine) == "ed6bd3c2dcfb6f704354d93c1db58570102f530e63982db067b3437a09c8336c"
+}
+
+test "the number of claims has a Poisson distribution" {
+  counts = losses(one_line(2.0, fixed(1)), 1, Span { start: 0, end: sample_size })
+  for (claims, probability) in [(0, 0.135335), (1, 0.270671), (3, 0.180447), (6, 0.012030)] {
+    expect is_likely(counts.count(count => count == claims), probability)
+  }
+}
+
+test "a large number of claims has the right mean and variance" {
+  counts = losses(one_line(1234.5, fixed(1)), 1, Span { start: 0, end: 2000 })
+  mean = F64(counts.sum()) / 2000.0
+  variance = counts.sum(count => (F64(count) - mean).powi(2)) / 1999.0
+  expect (mean - 1234.5).abs() < 4.0 and (variance - 1234.5).abs() < 200.0
+}
+
+test "a line with no claims costs nothing" {
+  expect losses(one_line(0.0, fixed(9)), 1, Span { start: 0, end: 500 }).all(loss => loss == 0)
+}
+
+test "lognormal and Pareto sizes have the right quantiles" {
+  lognormal = sizes(:lognormal(model.Lognormal { median: 100.0, sigma: 0.5 }))
+  expect is_likely(lognormal.count(size => size > 100.0), 0.5)
+  expect is_likely(lognormal.count(size => size > 271.828), 0.02275)
+
+  pareto = sizes(:pareto(model.Pareto { minimum: 100.0, alpha: 2.0 }))
+  expect pareto.all(size => size >= 100.0)
+  expect is_likely(pareto.count(size => size > 200.0), 0.25)
+  expect is_likely(pareto.count(size => size > 1000.0), 0.01)
+}
+
+test "a claim is rounded, and then the deductible and the limit apply" {
+  line = Line { name: "A", claims_per_year: 1.0, severity: fixed(0), deductible: 10, limit: 50 }
+  (size, paid) = each((3.0, 0), (10.4, 0), (10.5, 1), (60.0, 50), (61.0, 50), (F64.infinity(), 50))
+  expect payment(line, size) == paid
+}
+
+test "a loss that can't be counted is a failure" {
+  wild = one_line(5.0, :pareto(model.Pareto { minimum: 1.0, alpha: 0.001 }))
+  many = one_line(20_000.0, fixed(1_000_000_000_000_000))
+  expect losses(each(wild, many), 1, Span { start: 7, end: 9 }) fails LossTooLarge { index: 7 }
+}
+
+test "a model's version follows its contents, and not its layout" {
+  source = example.utf8_lossy()
+  version = model_version(model.parse(source))
+  expect model_version(model.parse(source.replace("\n", " ").replace("1.9", "1.90"))) == version
+
+  (from, to) = each(("1.9", "1.900000000000001"), ("100000\n", "100001\n"), ("2027", "2028"))
+  expect model_version(model.parse(source.replace(from, to))) != version
+}
