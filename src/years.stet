@@ -15,3 +15,29 @@ pub fn Span.size(self) -> Count { @end - @start }
 
 // People count years from 1.
 pub fn year_number(index: Index) -> Int { index + 1 }
+
+pub data Year { index: Index, loss: Loss }
+
+// The larger loss ranks first, and of two equal ones the earlier. So no two years of a run tie.
+pub fn Year.outranks(self, other: Year) -> Bool {
+  claim result == (@loss > other.loss or (@loss == other.loss and @index < other.index))
+
+  (@loss, other.index) > (other.loss, @index)
+}
+
+pub spec fn is_ranked(years: [Year]) -> Bool {
+  every i in 0..years.size, j in i + 1..years.size { years[i].outranks(years[j]) }
+}
+
+pub spec fn is_distinct(years: [Year]) -> Bool {
+  every i in 0..years.size, j in i + 1..years.size { years[i].index != years[j].index }
+}
+
+pub fn sort_worst_first(edit years: List<Year>) {
+  proved require is_distinct(years)
+  claim is_ranked(years) and is_distinct(years) and years.size == old years.size
+  claim every year in years { (old years).has(year) }
+  claim every year in old years { years.has(year) }
+
+  years.sort_with((a, b) => a.outranks(b))
+}
