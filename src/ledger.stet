@@ -1,0 +1,91 @@
+// The batches that count toward a run. Nothing is saved or reported that hasn't been let in here.
+import ./batches { Batch, Origin }
+import ./years { Count, Index, Span }
+
+// `years` is the length that the run has when it's finished.
+pub type Ledger {
+  pub readonly origin: Origin,
+  pub readonly years: Count,
+  pub readonly batches: List<Batch>,
+}
+  // Batches from different model versions or seeds are never combined.
+  claim every batch in @batches { batch.origin == @origin and batch.span.end <= @years }
+  // No year is counted twice.
+  claim every i in 0..@batches.size, j in i + 1..@batches.size {
+    @batches[i].span.end <= @batches[j].span.start
+  }
+
+pub table Refusal | reason: LogLine {
+  other_version   | "it comes from another model version"
+  other_seed      | "it comes from another seed"
+  past_the_end    | "it has years beyond the end of the run"
+  counted_already | "another batch has some of its years"
+  not_repeated    | "its replay gave different losses"
+}
+
+pub fn Ledger.new(take origin: Origin, years: Count) -> Ledger {
+  Ledger { origin, years, batches: [] }
+}
+
+pub spec fn Ledger.counts(self, index: Int) -> Bool {
+  any batch in @batches { batch.span.start <= index < batch.span.end }
+}
+
+pub fn Ledger.add(edit self, take batch: Batch) {
+  claim succeeds
+    == (old batch.origin == @origin
+      and old batch.span.end <= @years
+      and every other in old @batches {
+        other.span.end <= old batch.span.start or old batch.span.end <= other.span.start
+      })
+
+  claim @origin == old @origin and @years == old @years
+  claim if succeeds { is_permutation(@batches, old @batches + [old batch]) }
+  claim if fails { @batches == old @batches }
+
+  if batch.origin.model_version != @origin.model_version { fail Refusal.other_version }
+  if batch.origin.seed != @origin.seed { fail Refusal.other_seed }
+  if batch.span.end > @years { fail Refusal.past_the_end }
+
+  at = @batches.partition_point(other => other.span.end <= batch.span.start)
+  if at < @batches.size and @batches[at].span.start < batch.span.end {
+    fail Refusal.counted_already
+  }
+
+  @batches.insert(at, batch)
+}
+
+// Puts a replay in the place of the batch that it repeats.
+pub fn Ledger.widen(edit self, at: Size, take replay: Batch) {
+  require at < @batches.size
+  claim succeeds == (old replay).widens(old @batches[at])
+  claim @origin == old @origin and @years == old @years
+  claim @batches
+    == if succeeds { (old @batches).with_item_at(at, old replay) } else { old @batches }
+
+  if not replay.widens(@batches[at]) { fail Refusal.not_repeated }
+  @batches[at] = replay
+}
+
+// Returns the years that are still to be simulated, in order.
+pub fn Ledger.gaps(self) -> List<Span> {
+  claim every index in 0..@years {
+    @counts(index) or any gap in result { gap.start <= index < gap.end }
+  }
+
+  claim every gap in result {
+    gap.end <= @years
+      and every batch in @batches { batch.span.end <= gap.start or gap.end <= batch.span.start }
+  }
+
+  var gaps = List<Span>(), start: Index = 0
+  for batch in @batches {
+    if start < batch.span.start { gaps.push(Span { start, end: batch.span.start }) }
+    start = batch.span.end
+  }
+
+  if start < @years { gaps.push(Span { start, end: @years }) }
+  gaps
+}
+
+pub fn Ledger.years_done(self) -> Int { @batches.sum(batch => batch.span.size()) }
