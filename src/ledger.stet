@@ -1,6 +1,6 @@
 // The batches that count toward a run. Nothing is saved or reported that hasn't been let in here.
-import ./batches { Batch, Origin }
-import ./years { Count, Index, Span }
+import ./batches { Batch, Origin, describes }
+import ./years { Count, Index, Loss, Span }
 
 // `years` is the length that the run has when it's finished.
 pub type Ledger {
@@ -29,6 +29,13 @@ pub fn Ledger.new(take origin: Origin, years: Count) -> Ledger {
 
 pub spec fn Ledger.counts(self, index: Int) -> Bool {
   any batch in @batches { batch.span.start <= index < batch.span.end }
+}
+
+// Whether this is a finished and truthful record of a run in which year i loses `losses[i]`.
+pub spec fn Ledger.records(self, losses: [Loss]) -> Bool {
+  losses.size == @years
+    and (every index in 0..@years { @counts(index) })
+    and every batch in @batches { describes(batch, losses) }
 }
 
 pub fn Ledger.add(edit self, take batch: Batch) {

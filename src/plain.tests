@@ -1,6 +1,7 @@
 // Helpers for tests, and the slow, obvious way to rank years.
-import ./batches { Origin }
-import ./years { Loss, Year }
+import ./batches { Origin, summarize }
+import ./ledger { Ledger }
+import ./years { Loss, Span, Year }
 
 pub const origin = Origin { model_version: "test", seed: 1 }
 
@@ -24,3 +25,17 @@ pub fn total(losses: [Loss]) -> i128 {
   for loss in losses { sum += loss }
   sum
 }
+
+// A finished run of these losses, in batches of `batch_years` that each keep `keep` years.
+pub fn ledger_of(losses: [Loss], batch_years: Int, keep: Int) -> Ledger {
+  var ledger = Ledger.new(origin, losses.size)
+  for start in 0..losses.size by batch_years {
+    end = min(start + batch_years, losses.size)
+    ledger.add(summarize(origin, Span { start, end }, losses[start..end], keep))
+  }
+
+  ledger
+}
+
+pub type BatchYears = Int where 1 <= it <= 9
+pub type Keep = Int where 0 <= it <= 4

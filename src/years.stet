@@ -5,8 +5,8 @@ pub type Loss = Int where 0 <= it
 
 // A year's position in the run, from 0, or a number of years. The limit keeps sums of losses well
 // inside an i128.
-pub type Index = Int where 0 <= it <= 1_000_000_000_000_000
-pub type Count = Int where 1 <= it <= 1_000_000_000_000_000
+pub type Index = Int where 0 <= it <= 1_000_000_000_000
+pub type Count = Int where 1 <= it <= 1_000_000_000_000
 
 // The years from `start` up to, but not including, `end`.
 pub data Span { start: Index, end: Index } where start < end
@@ -34,8 +34,8 @@ pub spec fn is_distinct(years: [Year]) -> Bool {
 }
 
 pub fn sort_worst_first(edit years: List<Year>) {
-  proved require is_distinct(years)
-  claim is_ranked(years) and is_distinct(years) and years.size == old years.size
+  claim if is_distinct(old years) { is_ranked(years) and is_distinct(years) }
+  claim years.size == old years.size
   claim every year in years { (old years).has(year) }
   claim every year in old years { years.has(year) }
 

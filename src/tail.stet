@@ -1,0 +1,122 @@
+// Finds a run's worst years from what its batches kept, or says which batches stand in the way.
+import ./batches { Batch, is_under }
+import ./ledger { Ledger }
+import ./years { Count, Loss, Year, is_distinct, is_ranked, sort_worst_first }
+
+// `in_doubt` holds the positions of the batches that may have discarded a year of the tail.
+pub type Assessment = exact(List<Year>) | in_doubt(List<Size>)
+
+// Whether `sorted` is what comes of sorting every year of a run, worst first.
+pub spec fn is_sorted_run(sorted: [Year], losses: [Loss]) -> Bool {
+  is_ranked(sorted)
+    and (every year in sorted { year.index < losses.size and year.loss == losses[year.index] })
+    and every index in 0..losses.size { sorted.has(Year { index, loss: losses[index] }) }
+}
+
+// Looks for the `size` worst years of a finished run.
+pub fn assess(ledger: Ledger, size: Count) -> Assessment {
+  claim if result is :exact(worst) { worst.size == size }
+
+  // The answer is the one that sorting every simulated year would give.
+  claim every losses: List<Loss>, sorted: List<Year> {
+    if ledger.records(losses) and is_sorted_run(sorted, losses) and result is :exact(worst) {
+      worst.is_prefix_of(sorted)
+    }
+  }
+
+  var worst = kept_years(ledger)
+  sort_worst_first(edit worst)
+  spec known = worst
+  worst.truncate(size)
+
+  in_doubt = batches_in_doubt(ledger.batches, cutoff: worst.get(size - 1))
+  if worst.size < size or not in_doubt.is_empty() { return :in_doubt(in_doubt) }
+
+  prove every batch in ledger.batches { is_irrelevant(batch, known[size - 1]) }
+  prove every losses: List<Loss>, sorted: List<Year> {
+    if ledger.records(losses) and is_sorted_run(sorted, losses) { worst.is_prefix_of(sorted) }
+  } by {
+    prove is_ranked(known)
+    prove every year in known { sorted.has(year) }
+    prove every year in sorted { known.has(year) or known[size - 1].outranks(year) } by {
+      prove ledger.counts(year.index)
+      prove any batch in ledger.batches { batch.kept.has(year) or is_under(year, batch.ceiling) }
+    }
+
+    same_start(known, sorted, size, size)
+  }
+
+  :exact(worst)
+}
+
+spec fn is_tidy(batch: Batch) -> Bool {
+  is_distinct(batch.kept)
+    and every year in batch.kept { batch.span.start <= year.index < batch.span.end }
+}
+
+fn kept_years(ledger: Ledger) -> List<Year> {
+  claim every batch in ledger.batches {
+    every year in batch.kept { result.has(year) }
+  }
+
+  claim every year in result {
+    any batch in ledger.batches { batch.kept.has(year) }
+  }
+
+  claim if every batch in ledger.batches { is_tidy(batch) } { is_distinct(result) }
+
+  var years = List<Year>()
+  for at, batch in ledger.batches {
+    invariant every done in ledger.batches[..at] {
+      every year in done.kept { years.has(year) }
+    }
+
+    invariant every year in years {
+      any done in ledger.batches[..at] { done.kept.has(year) }
+    }
+
+    invariant if every each_batch in ledger.batches { is_tidy(each_batch) } { is_distinct(years) }
+
+    years.extend(batch.kept)
+  }
+
+  years
+}
+
+// `cutoff` is the last year of the tail going by the kept years, or none if too few were kept.
+fn batches_in_doubt(batches: [Batch], cutoff: Year?) -> List<Size> {
+  claim every at in 0..batches.size { result.has(at) == not is_irrelevant(batches[at], cutoff) }
+
+  var in_doubt = List<Size>()
+  for at, batch in batches {
+    if not is_irrelevant(batch, cutoff) { in_doubt.push(at) }
+  }
+
+  in_doubt
+}
+
+// Whether a batch's ceiling proves that it discarded no year of the tail.
+fn is_irrelevant(batch: Batch, cutoff: Year?) -> Bool {
+  ceiling = batch.ceiling else return true
+  cutoff is some(last) and last.outranks(ceiling)
+}
+
+// If all that `known` lacks ranks below its first `size` years, those are the first of `sorted`
+// too.
+proof fn same_start(known: [Year], sorted: [Year], size: Int, count: Int) {
+  require 0 <= count <= size, 1 <= size <= known.size
+  require is_ranked(known), is_ranked(sorted)
+  require every year in known { sorted.has(year) }
+  require every year in sorted { known.has(year) or known[size - 1].outranks(year) }
+  claim count <= sorted.size and every i in 0..count { known[i] == sorted[i] }
+  decreases count
+
+  if count > 0 {
+    same_start(known, sorted, size, count - 1)
+    prove sorted.has(known[count - 1])
+    prove count <= sorted.size
+    prove not known[count - 1].outranks(sorted[count - 1])
+    prove known.has(sorted[count - 1])
+    prove known[count - 1] == sorted[count - 1]
+  }
+}
