@@ -1,0 +1,70 @@
+import random
+import ./batches { summarize }
+import ./plain { Keep, ledger_of, origin }
+import ./tail
+import ./years { Loss }
+
+type RunYears = Int where 1 <= it <= 600
+type BatchYears = Int where 1 <= it <= 250
+type Shape = spread | few_values | mostly_zero | all_equal | rising | falling
+
+fn draw_losses(shape: Shape, years: Int, seed: Int) -> List<Loss> {
+  var rng = random.new(seed)
+  List.filled_by(years, index => match shape {
+    :spread => rng.below(1_000_000)
+    :few_values => rng.below(3)
+    :mostly_zero => if rng.below(50) == 0 { rng.below(100) } else { 0 }
+    :all_equal => 7
+    :rising => index
+    :falling => years - index
+  })
+}
+
+// Returns the position of the batch of each replay.
+fn run_search(edit ledger: Ledger, losses: [Loss], size: Count) -> List<Size> {
+  var search = Search.new(ledger, size), replayed = List<Size>()
+  while search.next(ledger) is some(replay) {
+    span = ledger.batches[replay.at].span
+    ledger.widen(replay.at, summarize(origin, span, losses[span.start..span.end], replay.keep))
+    replayed.push(replay.at)
+  }
+
+  replayed
+}
+
+test "exactly the batches that discarded a year of the tail are replayed" (
+  shape: Shape,
+  years: RunYears,
+  batch_years: BatchYears,
+  keep: Keep,
+  seed: Int,
+  wanted: u16,
+) {
+  losses = draw_losses(shape, years, seed)
+  size = 1 + Int(wanted) % years
+  worst = copy plain.ranked(losses)[..size]
+  var ledger = ledger_of(losses, batch_years, keep), needed = Set<Size>()
+  for year in worst {
+    at = year.index / batch_years
+    if not ledger.batches[at].kept.has(year) { needed.add(at) }
+  }
+
+  replayed = run_search(edit ledger, losses, size)
+  expect Set.of(replayed) == needed
+  expect replayed.all(at => replayed.count(other => other == at) <= 2)
+  expect tail.assess(ledger, size) == :exact(worst)
+  expect run_search(edit ledger, losses, size).is_empty()
+}
+
+test "a replay of an ordinary batch happens once, and keeps few years" {
+  losses = draw_losses(:spread, 20_000, 1)
+  var ledger = ledger_of(losses, 2000, 0)
+  expect run_search(edit ledger, losses, 1000).size == 10
+  expect ledger.batches.all(batch => batch.kept.size == 157)
+}
+
+test "when every year ties, only the first batch is replayed" {
+  losses = draw_losses(:all_equal, 5000, 1)
+  var ledger = ledger_of(losses, 500, 3)
+  expect run_search(edit ledger, losses, 400) == [0, 0]
+}
