@@ -1,4 +1,5 @@
 // What is kept of a batch of years once the rest has been thrown away.
+import bytes { Bytes }
 import ./years { Index, Loss, Span, Year, is_distinct, is_ranked, sort_worst_first }
 
 // What decides the loss of every year in a run.
@@ -7,6 +8,8 @@ pub data Origin { model_version: Text, seed: Int }
 // `kept` is the batch's worst years, worst first. `ceiling` is the worst year that was discarded,
 // if any was. It has the year's index as well as its loss, so that it settles ties too.
 pub data Batch { origin: Origin, span: Span, total: i128, kept: List<Year>, ceiling: Year? }
+
+pub Batch is Bytes { is_saved = true }
 
 // Whether a batch tells the truth about a run in which year i loses `losses[i]`.
 pub spec fn describes(batch: Batch, losses: [Loss]) -> Bool {

@@ -1,4 +1,5 @@
 // The loss model that the user supplies, as a JSON file.
+import bytes { Bytes }
 import json { Json }
 
 // Every amount in a model is exact as a float, which is how claim sizes are drawn.
@@ -29,6 +30,7 @@ pub data Lognormal { median: Positive, sigma: Positive }
 pub data Pareto { minimum: Positive, alpha: Positive }
 
 pub Model is Json
+pub Model is Bytes
 pub Severity is Json { tag = :member("type") }
 
 fn is_label(text: Str) -> Bool {

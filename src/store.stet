@@ -1,0 +1,99 @@
+// A run's folder, which has a file for its settings and one for each batch. A file is only ever
+// replaced whole, so a kill or a power cut leaves a batch either committed or not there at all.
+import bytes { Bytes }
+import crc
+import file_changes
+import io
+import ./batches { Batch, Origin }
+import ./model { Model }
+import ./years { Count, Index, year_number }
+
+// A batch's losses are all in memory at once, at 8 bytes each.
+pub type BatchYears = Int where 1 <= it <= 100_000_000
+
+// `batch_years` and `keep` apply to new batches, and have no effect on any figure.
+pub data Settings {
+  model: Model,
+  origin: Origin,
+  years: Count,
+  batch_years: BatchYears,
+  keep: Index,
+}
+
+Settings is Bytes { is_saved = true }
+
+pub data Contents { settings: Settings?, batches: List<Batch> }
+
+pub type Problem = busy | damaged(name: Text) | misnamed(name: Text)
+
+pub Problem is Shown {
+  fn text(self) -> LogLine {
+    match self {
+      :busy => "another process is working on this run"
+      :damaged(name) => "{name} is damaged. Remove it, and `run` will make it again"
+      :misnamed(name) => "{name} doesn't hold the years that its name says, so remove it"
+    }
+  }
+}
+
+const settings_name = "run.settings"
+const batch_suffix = ".batch"
+
+// Long enough for a quick report to finish, or for a killed process to let go.
+const lock_wait = 3s
+
+// A batch is named by its first year, so saving it twice can't make two of it.
+pub fn batch_name(batch: Batch) -> Text {
+  "{year_number(batch.span.start).zero_pad(13)}{batch_suffix}"
+}
+
+// Makes this process the folder's only writer. The kernel drops the lock however the process ends.
+pub fn lock(folder: Path) -> io.Lock {
+  held = io.lock("{folder}/", wait: lock_wait) catch io.Error { reason: :busy, .. } {
+    fail Problem.busy
+  }
+
+  // A writer that was killed may have left half a file, or a name that isn't on the disk yet.
+  _ = file_changes.remove_temps(folder)
+  io.sync(folder)
+  held
+}
+
+// This needs no lock. The settings are read last, so they cover all the batches that were found,
+// even if another process extends the run meanwhile.
+pub fn read(folder: Path) -> Contents {
+  var batches = List<Batch>()
+  for name in io.list_names(folder) {
+    if not name.ends_with(batch_suffix) { continue }
+    batch = decode<Batch>(io.read("{folder}/{name}")) else fail Problem.damaged(name)
+    if name != batch_name(batch) { fail Problem.misnamed(name) }
+    batches.push(batch)
+  }
+
+  saved = io.read("{folder}/{settings_name}") catch io.Error { reason: :missing, .. } {
+    return Contents { settings: none, batches }
+  }
+
+  settings = decode<Settings>(saved) else fail Problem.damaged(settings_name)
+  Contents { settings, batches }
+}
+
+pub fn save_settings(folder: Path, settings: Settings) {
+  io.save("{folder}/{settings_name}", with_checksum(bytes.encode(settings)))
+}
+
+pub fn save_batch(folder: Path, batch: Batch) {
+  io.save("{folder}/{batch_name(batch)}", with_checksum(bytes.encode(batch)))
+}
+
+// A flipped bit in a loss or a ceiling would still decode, and would give a wrong tail.
+fn with_checksum(take body: List<u8>) -> List<u8> {
+  body.put_le64(crc.crc64(0, body))
+  body
+}
+
+fn decode<T: Bytes<bytes.Anywhere>>(file: [u8]) -> T? {
+  body = try file.slice(0, file.size - 8)
+  if file.le64(body.size) != crc.crc64(0, body) { return none }
+  bytes.try_decode<T>(body)
+}
