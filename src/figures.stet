@@ -1,0 +1,71 @@
+// The numbers in a report.
+import ./ledger { Ledger }
+import ./tail { is_sorted_run }
+import ./years { Count, Loss, Year }
+
+// The `size` worst years. `threshold` is the smallest loss among them.
+pub data Tail { size: Count, threshold: Loss, sum: i128, average: Loss }
+
+// `total` and `mean` are over the whole run.
+pub data Figures { total: i128, mean: Loss, tails: List<Tail>, ranked: List<Year> }
+
+// A report lists the `top` worst years, and has a tail of each size.
+pub data Query { top: Count, tail_sizes: List<Count> }
+
+// Returns how far down the ranking the query goes.
+pub fn Query.depth(self) -> Count {
+  claim result >= @top and every size in @tail_sizes { result >= size }
+
+  max(@top, @tail_sizes.max() else @top)
+}
+
+// Whether `average` is `sum / count` to the nearest whole unit, with halves going up.
+spec fn is_average(average: Int, sum: Int, count: Int) -> Bool {
+  (2 * average - 1) * count <= 2 * sum < (2 * average + 1) * count
+}
+
+spec fn is_tail_of(tail: Tail, size: Int, sorted: [Year]) -> Bool {
+  tail.size == size
+    and tail.size <= sorted.size
+    and tail.threshold == sorted[size - 1].loss
+    and tail.sum == sorted[..size].sum(year => year.loss)
+    and is_average(tail.average, tail.sum, size)
+}
+
+// Returns the figures of a finished run, or none if a batch has to be replayed first.
+pub fn answer(ledger: Ledger, query: Query) -> Figures? {
+  // The ranked years and the tails are those that sorting every simulated year would give.
+  claim every losses: List<Loss>, sorted: List<Year> {
+    if ledger.records(losses) and is_sorted_run(sorted, losses) and result is some(figures) {
+      figures.ranked.size == query.top
+        and figures.ranked.is_prefix_of(sorted)
+        and figures.tails.size == query.tail_sizes.size
+        and every i, size in query.tail_sizes { is_tail_of(figures.tails[i], size, sorted) }
+    }
+  }
+
+  :exact(worst) = tail.assess(ledger, query.depth()) else return none
+  total = ledger.batches.sum(batch => batch.total)
+  Figures {
+    total,
+    mean: average(total, ledger.years),
+    tails: query.tail_sizes.map(size => measure(worst, size)),
+    ranked: worst[..query.top],
+  }
+}
+
+fn measure(worst: [Year], size: Count) -> Tail {
+  require size <= worst.size
+  claim is_tail_of(result, size, worst)
+
+  var sum: i128 = 0
+  for year in worst[..size] { sum += year.loss }
+  Tail { size, threshold: worst[size - 1].loss, sum, average: average(sum, size) }
+}
+
+fn average(sum: i128, count: Count) -> Loss {
+  require sum >= 0
+  claim is_average(result, sum, count)
+
+  Int((2 * sum + count) / (2 * count))
+}
