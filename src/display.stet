@@ -1,5 +1,7 @@
 // What the commands print for people.
-import ./runs { Run }
+import unicode
+import ./runs { Question, Report, Run }
+import ./years { year_number }
 
 // Enough of a model version for a person to tell two apart.
 const version_digits = 12
@@ -16,4 +18,36 @@ pub fn status(run: Run) -> Text {
   heading(run)
     + "{ledger.years_done().with_commas()} of {ledger.years.with_noun("year", "years")} committed "
     + "in {ledger.batches.size.with_noun("batch", "batches")}, with {kept.with_commas()} kept\n"
+}
+
+pub fn report(question: Question, report: Report) -> Text {
+  figures = report.figures
+  var tails: List<List<Text>> = [["Tail", "Years", "Threshold", "Average", "Sum"]]
+  for i, tail in figures.tails {
+    tails.push([
+      "{question.tails[i]}",
+      tail.size.with_commas(),
+      tail.threshold.with_commas(),
+      tail.average.with_commas(),
+      tail.sum.text().with_commas(),
+    ])
+  }
+
+  var ranked: List<List<Text>> = [["Rank", "Year", "Loss"]]
+  for i, year in figures.ranked {
+    ranked.push([
+      (i + 1).with_commas(),
+      year_number(year.index).with_commas(),
+      year.loss.with_commas(),
+    ])
+  }
+
+  years = report.run.ledger.years.with_noun("year", "years")
+  heading(report.run)
+    + "{years}, with a mean loss of {report.run.settings.model.currency} {figures.mean.with_commas()}\n"
+    + "\n{columns(tails)}\n{columns(ranked)}"
+}
+
+fn columns(rows: [List<Text>]) -> Text {
+  unicode.format_table(rows, rows[0].map(_ => unicode.Align.right))
 }

@@ -4,15 +4,18 @@ import io
 import system
 import ./display
 import ./model { Model }
-import ./runs
+import ./runs { Question }
 import ./settings { Request }
 import ./store { BatchYears }
+import ./widths { Width }
 import ./years { Count, Index }
 
 // Simulates years of insurance losses, and reports the worst of them exactly.
 type Command =
   | run(folder: cli.File, RunOptions)  // start, resume or extend the run in a folder
-  | status(folder: cli.File)           // show how far a run has come
+  // print the worst years, after any replays that they need
+  | report(folder: cli.File, TailOptions)
+  | status(folder: cli.File)  // show how far a run has come
 
 data RunOptions {
   model: cli.File?,          // the loss model, as JSON (needed for a new run)
@@ -22,7 +25,14 @@ data RunOptions {
   keep: Index?,              // how many of its worst years each new batch keeps (1200 in a new run)
 }
 
+data TailOptions {
+  // a tail to measure, such as 0.5% or 200 years (1%, 0.5% and 0.1% if there's none)
+  tail: List<Width>,
+  top: Count = 10,  // how many of the worst years to list
+}
+
 Command is cli.Cli
+TailOptions is cli.Cli { tail as "--tail WIDTH" }
 RunOptions is cli.Cli
 
 const exit_failed = 1
@@ -55,9 +65,20 @@ fn run(folder: Path, options: RunOptions) -> Text {
   display.status(finished)
 }
 
+fn TailOptions.question(self) -> Question {
+  Question { top: @top, tails: if @tail.is_empty() { widths.usual } else { @tail } }
+}
+
+fn report(folder: Path, question: Question) -> Text {
+  answer = runs.report(folder, question)
+  Log.line("replayed {answer.batches_replayed} of {answer.run.ledger.batches.size} batches")
+  display.report(question, answer)
+}
+
 fn perform(command: Command) {
   output = match command {
     :run(folder, options) => run(folder.path(), options)
+    :report(folder, options) => report(folder.path(), options.question())
     :status(folder) => display.status(runs.open(folder.path()))
   }
 

@@ -3,6 +3,9 @@ import server/scenarios {
   CommandResult, check_concurrent, read_file_bytes, remove_file, run_command, start_command,
   write_file,
 }
+import ./plain
+import ./sampler
+import ./years { Span }
 
 const example: [u8] = embed "../examples/alpine.json"
 
@@ -108,5 +111,95 @@ test "a reader that goes away ends the tool with 141" with scenarios {
     process = start_command(start)
     process.close_output()
     expect process.wait_for_exit(1m) == 141
+  })
+}
+
+// One claim of 1,000 in an average year, so many years tie and over a third have no loss.
+const lumpy = `{"name": "Lumpy", "currency": "EUR", "lines": [{"name": "A", "claims_per_year": 1,`
+  + ` "severity": {"type": "fixed", "amount": 1000}}]}`
+
+// The words of each row of a report's two tables, from a sort of every year.
+fn expected_rows(source: [u8], seed: Int, years: Int, size: Int) -> List<Text> {
+  losses = sampler.losses(model.parse(source), seed, Span { start: 0, end: years })
+  worst = copy plain.ranked(losses)[..size]
+  sum = worst.sum(year => year.loss)
+  average = sum / size + if sum % size * 2 >= size { 1 } else { 0 }
+  [
+    "Tail Years Threshold Average Sum",
+    "{size} {size} {worst[size - 1].loss} {average} {sum}",
+    "",
+    "Rank Year Loss",
+  ] + List.filled_by(size, i => "{i + 1} {worst[i].index + 1} {worst[i].loss}")
+}
+
+fn rows(report: Str) -> List<Text> {
+  report.replace(",", "").lines()[3..].map(line => line.words().list().join(" "))
+}
+
+// Lengthens the run, with new batches of this shape, and then asks for a tail.
+data Step { more_years: Few, batch_years: Few, keep: plain.Keep, wanted: u8 }
+type Few = Int where 10 <= it <= 60
+type Steps = List<Step> where it.size <= 3
+
+test "each report equals a sort of every year, as the run grows" (
+  steps: Steps,
+  seed: Int,
+  is_lumpy: Bool,
+) with scenarios {
+  source = if is_lumpy { lumpy.bytes } else { example }
+  with_tool(() => {
+    write_file("m.json", source)
+    var years = 0
+    for step in steps {
+      years += step.more_years
+      _ = succeed(
+        "run r --model m.json --seed={seed} --years {years} --batch-years {step.batch_years} --keep {step.keep}"
+      )
+      size = 1 + Int(step.wanted) % years
+      expect rows(succeed("report r --tail {size} --top {size}").stdout)
+        == expected_rows(source, seed, years, size)
+    }
+  })
+}
+
+test "a report's whole text" with scenarios {
+  with_tool(() => {
+    _ = succeed(start)
+    expect succeed("report r --top 2 --tail 2.5% --tail 1").stdout == heading + """
+      100 years, with a mean loss of CHF 22,673,239
+
+      Tail  Years    Threshold      Average          Sum
+      2.5%      3   79,794,735  129,860,159  389,580,477
+         1      1  217,201,465  217,201,465  217,201,465
+
+      Rank  Year         Loss
+         1    76  217,201,465
+         2    10   92,584,277
+
+      """
+  })
+}
+
+test "a replay is committed, and other batches aren't touched" with scenarios {
+  with_tool(() => {
+    _ = succeed(start)
+    expect succeed("report r --top 6").stderr == "replayed 1 of 3 batches\n"
+    expect succeed("status r").stdout.ends_with("with 38 kept\n")  // 34 by the replay, and 2 + 2.
+    expect succeed("report r --top 6").stderr == "replayed 0 of 3 batches\n"
+  })
+}
+
+test "a report needs a finished run that's as long as its tail" with scenarios {
+  with_tool(() => {
+    _ = succeed(start)
+    expect rows(succeed("report r --tail 100 --top 500").stdout)
+      == expected_rows(example, 1, 100, 100)
+    expect run_command("report r --tail 101")
+      == refusal("a tail of 101 years is longer than the run, which has 100")
+    expect run_command("report r --tail 101%").exit_code == 2
+
+    remove_file(second_batch)
+    expect run_command("report r")
+      == refusal("only 60 of 100 years are committed, so finish with `run`")
   })
 }

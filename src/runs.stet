@@ -1,20 +1,35 @@
 // A run on disk, and the work that's done on it.
 import io
 import ./batches { Batch, Origin, summarize }
+import ./figures { Figures, Query }
 import ./ledger { Ledger, Refusal }
+import ./replays { Search }
 import ./sampler
 import ./settings { Request }
 import ./store { Contents, Settings }
-import ./years { Index, Span }
+import ./widths { Width }
+import ./years { Count, Index, Span }
 
 pub type Run { pub readonly settings: Settings, pub readonly ledger: Ledger }
 
-pub type Problem = no_run | too_short(last_year: Index) | refused(name: Text, why: Refusal)
+// What the user asks of a run: its `top` worst years, and a tail of each width.
+pub data Question { top: Count, tails: List<Width> }
+
+pub data Report { run: Run, figures: Figures, batches_replayed: Int }
+
+pub type Problem =
+  | no_run
+  | unfinished(done: Int, years: Count)
+  | too_short(last_year: Index)
+  | too_wide(size: Count, years: Count)
+  | refused(name: Text, why: Refusal)
 
 pub Problem is Shown {
   fn text(self) -> LogLine {
     match self {
       :no_run => "there's no run in this folder"
+      :unfinished(done, years) => "only {done} of {years} years are committed, so finish with `run`"
+      :too_wide(size, years) => "a tail of {size} years is longer than the run, which has {years}"
       :too_short(last_year) =>
         "year {last_year} is committed already, so --years can't be less than that"
       :refused(name, why) => "{name} can't be part of this run, as {why.reason}"
@@ -66,6 +81,47 @@ pub fn advance(folder: Path, request: Request) -> (Run, Int) {
   }
 
   (run, simulated)
+}
+
+// Answers a question about a finished run. Each replay that this takes is committed as it's made,
+// so it isn't needed again, even after a kill.
+pub fn report(folder: Path, question: Question) -> Report {
+  _lock = store.lock(folder)
+  var run = open(folder)
+  query = run.query(question)
+
+  var search = Search.new(run.ledger, query.depth()), replayed = Set<Size>()
+  while search.next(run.ledger) is some(replay) {
+    batch = run.simulate(run.ledger.batches[replay.at].span, replay.keep)
+    run.ledger.widen(replay.at, batch) catch why {
+      fail Problem.refused(store.batch_name(batch), why)
+    }
+
+    store.save_batch(folder, batch)
+    replayed.add(replay.at)
+  }
+
+  exact = figures.answer(run.ledger, query) else panic("the search left a batch in doubt")
+  Report { run, figures: exact, batches_replayed: replayed.size }
+}
+
+// Puts a question in numbers of years, or fails if the run can't answer it.
+fn Run.query(self, question: Question) -> Query {
+  // Nothing is reported from a run that lacks a year.
+  claim if succeeds {
+    every index in 0..@ledger.years { @ledger.counts(index) }
+  }
+
+  years = @ledger.years
+  if not @ledger.gaps().is_empty() { fail Problem.unfinished(@ledger.years_done(), years) }
+
+  query = Query {
+    top: min(question.top, years),
+    tail_sizes: question.tails.map(width => width.size(years)),
+  }
+
+  if query.depth() > years { fail Problem.too_wide(query.depth(), years) }
+  query
 }
 
 // The batch is marked with the version that this build gives the model, and not with the saved one,

@@ -9,6 +9,8 @@ const whole_run = 1_000_000_000_000
 
 pub type Width = years(Count) | percent(Percent)
 
+pub const usual: List<Width> = [:percent(1), :percent(0.5), :percent(0.1)]
+
 pub Width is Shown {
   fn text(self) -> Text {
     match self {
