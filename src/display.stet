@@ -48,6 +48,27 @@ pub fn report(question: Question, report: Report) -> Text {
     + "\n{columns(tails)}\n{columns(ranked)}"
 }
 
+pub fn plan(run: Run, in_doubt: [Size]) -> Text {
+  batches = run.ledger.batches
+  summary = heading(run)
+    + "{in_doubt.size.with_commas()} of {batches.size.with_noun("batch", "batches")} may need a replay\n"
+  if in_doubt.is_empty() { return summary }
+
+  var rows: List<List<Text>> = [["First year", "Years", "Kept", "Ceiling"]]
+  for at in in_doubt {
+    batch = batches[at]
+    ceiling = batch.ceiling else panic("a batch that discarded nothing isn't in doubt")
+    rows.push([
+      year_number(batch.span.start).with_commas(),
+      batch.span.size().with_commas(),
+      batch.kept.size.with_commas(),
+      ceiling.loss.with_commas(),
+    ])
+  }
+
+  "{summary}\n{columns(rows)}"
+}
+
 fn columns(rows: [List<Text>]) -> Text {
   unicode.format_table(rows, rows[0].map(_ => unicode.Align.right))
 }

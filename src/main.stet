@@ -15,7 +15,8 @@ type Command =
   | run(folder: cli.File, RunOptions)  // start, resume or extend the run in a folder
   // print the worst years, after any replays that they need
   | report(folder: cli.File, TailOptions)
-  | status(folder: cli.File)  // show how far a run has come
+  | plan(folder: cli.File, TailOptions)  // list the batches that a report may replay
+  | status(folder: cli.File)             // show how far a run has come
 
 data RunOptions {
   model: cli.File?,          // the loss model, as JSON (needed for a new run)
@@ -75,10 +76,16 @@ fn report(folder: Path, question: Question) -> Text {
   display.report(question, answer)
 }
 
+fn plan(folder: Path, question: Question) -> Text {
+  saved = runs.open(folder)
+  display.plan(saved, saved.batches_in_doubt(question))
+}
+
 fn perform(command: Command) {
   output = match command {
     :run(folder, options) => run(folder.path(), options)
     :report(folder, options) => report(folder.path(), options.question())
+    :plan(folder, options) => plan(folder.path(), options.question())
     :status(folder) => display.status(runs.open(folder.path()))
   }
 

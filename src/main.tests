@@ -203,3 +203,20 @@ test "a report needs a finished run that's as long as its tail" with scenarios {
       == refusal("only 60 of 100 years are committed, so finish with `run`")
   })
 }
+
+test "a plan names the batches in doubt, and replays nothing" with scenarios {
+  with_tool(() => {
+    status = succeed(start).stdout
+    expect succeed("plan r --top 5").stdout == heading + """
+      1 of 3 batches may need a replay
+
+      First year  Years  Kept     Ceiling
+              41     40     2  57,451,619
+
+      """
+    expect succeed("status r").stdout == status
+
+    _ = succeed("report r --top 5")
+    expect succeed("plan r --top 5").stdout == heading + "0 of 3 batches may need a replay\n"
+  })
+}

@@ -7,6 +7,7 @@ import ./replays { Search }
 import ./sampler
 import ./settings { Request }
 import ./store { Contents, Settings }
+import ./tail
 import ./widths { Width }
 import ./years { Count, Index, Span }
 
@@ -103,6 +104,15 @@ pub fn report(folder: Path, question: Question) -> Report {
 
   exact = figures.answer(run.ledger, query) else panic("the search left a batch in doubt")
   Report { run, figures: exact, batches_replayed: replayed.size }
+}
+
+// Returns the batches whose ceilings don't rule them out. A report replays no others, and may
+// replay fewer, since each replay can raise the cutoff above more ceilings.
+pub fn Run.batches_in_doubt(self, question: Question) -> List<Size> {
+  match tail.assess(@ledger, @query(question).depth()) {
+    :exact(_) => []
+    :in_doubt(positions) => positions
+  }
 }
 
 // Puts a question in numbers of years, or fails if the run can't answer it.
