@@ -3,12 +3,30 @@ import cli
 import io
 import system
 import ./display
+import ./ledger { Ledger }
 import ./model { Model }
 import ./runs { Question }
 import ./settings { Request }
 import ./store { BatchYears }
 import ./widths { Width }
 import ./years { Count, Index }
+
+// A batch is saved only after the ledger has let it in, and files are written only after the
+// folder's lock was taken.
+claim before store.save_batch(_, saved) {
+  Ledger.add(_, saved) returned _ or Ledger.widen(_, _, saved) returned _
+}
+
+claim before store.save_batch(folder, _) { store.lock(folder) returned _ }
+claim before store.save_settings(folder, _) { store.lock(folder) returned _ }
+
+claim never uses files except [
+  files.read,
+  io.make_folders,
+  store.lock,
+  store.save_batch,
+  store.save_settings,
+]
 
 // Simulates years of insurance losses, and reports the worst of them exactly.
 type Command =

@@ -1,7 +1,7 @@
 // These tests run the real main on a simulated machine.
 import server/scenarios {
-  CommandResult, check_concurrent, read_file_bytes, remove_file, run_command, start_command,
-  write_file,
+  CommandResult, check_concurrent, power_loss, read_file_bytes, remove_file, run_command,
+  start_command, write_file,
 }
 import ./plain
 import ./sampler
@@ -219,4 +219,69 @@ test "a plan names the batches in doubt, and replays nothing" with scenarios {
     _ = succeed("report r --top 5")
     expect succeed("plan r --top 5").stdout == heading + "0 of 3 batches may need a replay\n"
   })
+}
+
+// It needs a replay of two of the three batches.
+const wide_report = "report r --top 7 --tail 6%"
+
+test "after a kill, a power cut or a failing disk, running again gives the same report"
+    with scenarios {
+  with_tool(() => {
+    _ = succeed("run calm --model model.json --years 130")
+    expected = succeed(wide_report.replace(" r ", " calm ")).stdout
+
+    simulate(() => {
+      _ = run_command(start)
+      _ = run_command("run r --years 130")
+    })
+
+    _ = succeed(start.replace("100", "130"))
+
+    // What a run has said is committed stays committed.
+    power_loss()
+    expect succeed("status r").stdout.contains("130 of 130 years")
+    expect succeed(wide_report).stdout == expected
+  })
+}
+
+test "whatever happens during a replay, a report is right or isn't printed" with scenarios {
+  with_tool(() => {
+    _ = succeed(start)
+    outcome = simulate(() => run_command("report r --top 7 --tail 7"))
+    expected = expected_rows(example, 1, 100, 7)
+    if outcome.exit_code == 0 or not outcome.stdout.is_empty() {
+      expect rows(outcome.stdout) == expected
+    }
+
+    expect rows(succeed("report r --top 7 --tail 7").stdout) == expected
+  })
+}
+
+test "a batch that was committed before a kill isn't simulated again" with scenarios {
+  with_tool(() => {
+    _ = simulate(only: [:crash], () => run_command(start))
+    committed =
+      ["01", "41", "81"].count(year => read_file_bytes("r/00000000000{year}.batch") is not none)
+    expect succeed(start).stderr == "simulated {3 - committed} of 3 batches\n"
+  })
+}
+
+table Concurrent | arguments: Str {
+  extend         | "run r --years 130"
+  extend_more    | "run r --years 150 --batch-years 25"
+  report         | "report r --top 7"
+}
+
+test "two commands at once act as if one ran after the other" with scenarios {
+  (first, second) = (each(Concurrent.all), each(Concurrent.all))
+  with_tool(() => {
+    _ = succeed(start)
+    check_concurrent(first.arguments, second.arguments, busy: ["another process"])
+  })
+}
+
+test "two models that race for a new folder aren't mixed" with scenarios {
+  with_tool(() => check_concurrent(start, start.replace("model.json", "edited.json"), busy: [
+    "another process",
+  ]))
 }
