@@ -1,6 +1,7 @@
 // The command line, and the exit codes.
 import cli
 import io
+import sockets
 import system
 import ./display
 import ./ledger { Ledger }
@@ -59,6 +60,9 @@ const exit_failed = 1
 // EX_TEMPFAIL, which tells a script or a scheduler to try again later.
 const exit_busy = 75
 
+// After a signal, the batch in hand gets this long to be committed.
+const grace_period = 10s
+
 data BadModel { file: Text, why: Text }
 
 BadModel is Shown {
@@ -110,8 +114,7 @@ fn perform(command: Command) {
   io.with_stdout(print => print(output))
 }
 
-fn main() -> u8 {
-  command = cli.read<Command>("worst-years") catch e { return cli.report(e) }
+fn perform_and_explain(command: Command) -> u8 {
   perform(command) catch e {
     return io.report(
       if e is store.Problem(:busy) { exit_busy } else { exit_failed },
@@ -120,4 +123,14 @@ fn main() -> u8 {
   }
 
   0
+}
+
+fn main() -> u8 {
+  command = cli.read<Command>("worst-years") catch e { return cli.report(e) }
+  (exit_code, received) =
+    sockets.until_signal([:int, :term, :hup], grace_period, () => perform_and_explain(command))
+
+  // Shells expect a program to end by the signal that it received.
+  if received is some(signal) { Signals.exit_with_signal(signal) }
+  exit_code
 }

@@ -1,5 +1,6 @@
 // A run on disk, and the work that's done on it.
 import io
+import tasks
 import ./batches { Batch, Origin, summarize }
 import ./figures { Figures, Query }
 import ./ledger { Ledger, Refusal }
@@ -20,6 +21,7 @@ pub data Report { run: Run, figures: Figures, batches_replayed: Int }
 
 pub type Problem =
   | no_run
+  | interrupted
   | unfinished(done: Int, years: Count)
   | too_short(last_year: Index)
   | too_wide(size: Count, years: Count)
@@ -29,6 +31,7 @@ pub Problem is Shown {
   fn text(self) -> LogLine {
     match self {
       :no_run => "there's no run in this folder"
+      :interrupted => "stopped between batches, and the same command will carry on"
       :unfinished(done, years) => "only {done} of {years} years are committed, so finish with `run`"
       :too_wide(size, years) => "a tail of {size} years is longer than the run, which has {years}"
       :too_short(last_year) =>
@@ -76,7 +79,7 @@ pub fn advance(folder: Path, request: Request) -> (Run, Int) {
       batch =
         run.simulate(Span { start, end: min(start + batch_years, gap.end) }, run.settings.keep)
       run.ledger.add(batch) catch why { fail Problem.refused(store.batch_name(batch), why) }
-      store.save_batch(folder, batch)
+      as_cleanup(() => store.save_batch(folder, batch))
       simulated += 1
     }
   }
@@ -98,7 +101,7 @@ pub fn report(folder: Path, question: Question) -> Report {
       fail Problem.refused(store.batch_name(batch), why)
     }
 
-    store.save_batch(folder, batch)
+    as_cleanup(() => store.save_batch(folder, batch))
     replayed.add(replay.at)
   }
 
@@ -137,6 +140,9 @@ fn Run.query(self, question: Question) -> Query {
 // The batch is marked with the version that this build gives the model, and not with the saved one,
 // so that the ledger refuses it if they differ.
 fn Run.simulate(self, span: Span, keep: Index) -> Batch {
+  // A signal stops the work here. The batch before was saved as cleanup, so it isn't lost.
+  if not tasks.yield_now() { fail Problem.interrupted }
+
   model = @settings.model
   seed = @settings.origin.seed
   origin = Origin { model_version: sampler.model_version(model), seed }

@@ -1,0 +1,90 @@
+#!/usr/bin/env python3
+"""Kills, stops and races the built program, and compares its report with an undisturbed run's."""
+import glob
+import json
+import os
+import signal
+import subprocess
+import time
+
+PROGRAM = os.environ["PROGRAM"]
+YEARS = 3_000_000
+TAIL = ["--tail", "2%", "--top", "1000"]
+
+severity = {"type": "pareto", "minimum": 1000, "alpha": 1.5}
+lines = [{"name": "Hail", "claims_per_year": 40, "severity": severity}]
+with open("model.json", "w") as file:
+    json.dump({"name": "Test", "currency": "CHF", "lines": lines}, file)
+
+
+def run(folder, batch_years=15_000):
+    return ["run", folder, "--model", "model.json", "--years", str(YEARS),
+            "--batch-years", str(batch_years), "--keep", "5"]
+
+
+def start(arguments):
+    # With two cores, even a large machine can't finish before the signal comes. A runner that
+    # starts this script in the background may have it ignore SIGINT.
+    return subprocess.Popen(
+        [PROGRAM, *arguments], stdout=subprocess.PIPE, stderr=subprocess.PIPE, text=True,
+        env={**os.environ, "STET_CORES": "2"},
+        preexec_fn=lambda: signal.signal(signal.SIGINT, signal.SIG_DFL))
+
+
+def finish(arguments, **options):
+    return subprocess.run([PROGRAM, *arguments], capture_output=True, text=True, check=True, **options)
+
+
+def batch_sizes():
+    return {name: os.path.getsize(name) for name in glob.glob("rough/*.batch")}
+
+
+def start_and_wait_for_a_commit(arguments):
+    before = batch_sizes()
+    process = start(arguments)
+    while batch_sizes() == before:
+        assert process.poll() is None, process.communicate()
+        time.sleep(0.001)
+    return process
+
+
+def interrupt(arguments, number):
+    process = start_and_wait_for_a_commit(arguments)
+    process.send_signal(number)
+    output, message = process.communicate()
+    assert (process.returncode, output) == (-number, ""), (process.returncode, output, message)
+    if number != signal.SIGKILL:
+        assert "stopped between batches" in message, message
+        assert not glob.glob("rough/.*"), "half a file was left behind"
+
+
+# This run has other batches, and one core.
+finish(run("calm", batch_years=700_001), env={**os.environ, "STET_CORES": "1"})
+expected = finish(["report", "calm", *TAIL]).stdout
+signals = [signal.SIGKILL] * 5 + [signal.SIGTERM, signal.SIGINT, signal.SIGHUP]
+
+for number in signals:
+    interrupt(run("rough"), number)
+
+# While a writer has the folder, another gives up, but the status can still be read.
+writer = start_and_wait_for_a_commit(run("rough"))
+try:
+    writer.send_signal(signal.SIGSTOP)
+    assert start(run("rough")).wait() == 75
+    assert "years committed" in finish(["status", "rough"]).stdout
+finally:
+    writer.kill()
+    writer.communicate()
+
+committed = len(batch_sizes())
+assert finish(run("rough")).stderr == f"simulated {200 - committed} of 200 batches\n"
+
+before = batch_sizes()
+for number in signals:
+    interrupt(["report", "rough", *TAIL], number)
+
+replayed = sum(size != before[name] for name, size in batch_sizes().items())
+report = finish(["report", "rough", *TAIL])
+assert report.stderr == f"replayed {200 - replayed} of 200 batches\n", report.stderr
+assert report.stdout == expected
+assert len(os.listdir("rough")) == 201, "a killed process's file wasn't removed"
