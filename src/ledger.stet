@@ -20,7 +20,7 @@ pub table Refusal | reason: LogLine {
   other_seed      | "it comes from another seed"
   past_the_end    | "it has years beyond the end of the run"
   counted_already | "another batch has some of its years"
-  not_repeated    | "its replay gave different losses"
+  not_repeated    | "it gave different losses"
 }
 
 pub fn Ledger.new(take origin: Origin, years: Count) -> Ledger {
@@ -70,6 +70,7 @@ pub fn Ledger.widen(edit self, at: Size, take replay: Batch) {
   claim @batches
     == if succeeds { (old @batches).with_item_at(at, old replay) } else { old @batches }
 
+  if replay.origin.model_version != @origin.model_version { fail Refusal.other_version }
   if not replay.widens(@batches[at]) { fail Refusal.not_repeated }
   @batches[at] = replay
 }

@@ -26,6 +26,7 @@ pub type Problem =
   | too_short(last_year: Index)
   | too_wide(size: Count, years: Count)
   | refused(name: Text, why: Refusal)
+  | replay_refused(name: Text, why: Refusal)
 
 pub Problem is Shown {
   fn text(self) -> LogLine {
@@ -37,6 +38,7 @@ pub Problem is Shown {
       :too_short(last_year) =>
         "year {last_year} is committed already, so --years can't be less than that"
       :refused(name, why) => "{name} can't be part of this run, as {why.reason}"
+      :replay_refused(name, why) => "the replay of {name} can't be used, as {why.reason}"
     }
   }
 }
@@ -98,7 +100,7 @@ pub fn report(folder: Path, question: Question) -> Report {
   while search.next(run.ledger) is some(replay) {
     batch = run.simulate(run.ledger.batches[replay.at].span, replay.keep)
     run.ledger.widen(replay.at, batch) catch why {
-      fail Problem.refused(store.batch_name(batch), why)
+      fail Problem.replay_refused(store.batch_name(batch), why)
     }
 
     as_cleanup(() => store.save_batch(folder, batch))

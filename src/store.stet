@@ -8,7 +8,7 @@ import ./batches { Batch, Origin }
 import ./model { Model }
 import ./years { Count, Index, year_number }
 
-// A batch's losses are all in memory at once, at 8 bytes each.
+// A batch's losses are all in memory at once, and take 16 bytes each while they are drawn.
 pub type BatchYears = Int where 1 <= it <= 100_000_000
 
 // `batch_years` and `keep` apply to new batches, and have no effect on any figure.
