@@ -1,0 +1,68 @@
+#!/usr/bin/env python3
+"""Checks the built program's reports on runs of a real size."""
+import json
+import os
+import subprocess
+from fractions import Fraction
+
+PROGRAM = os.environ["PROGRAM"]
+
+
+def write_model(claims_per_year, **terms):
+    severity = {"type": "pareto", "minimum": 1_000_000, "alpha": 1.2}
+    line = {"name": "Flood", "claims_per_year": claims_per_year, "severity": severity, **terms}
+    with open("model.json", "w") as file:
+        json.dump({"name": "Test", "currency": "CHF", "lines": [line]}, file)
+
+
+def command(text):
+    return subprocess.run([PROGRAM, *text.split()], capture_output=True, text=True, check=True)
+
+
+def report(arguments):
+    """Returns the mean, the rows of tails, the ranked rows, and the line about replays."""
+    outcome = command(f"report {arguments}")
+    heading, *tables = outcome.stdout.replace(",", "").split("\n\n")
+    tails, ranked = (
+        [[int(word) for word in row.split()[1:]] for row in table.splitlines()[1:]] for table in tables)
+    return int(heading.split()[-1]), tails, ranked, outcome.stderr
+
+
+def average(losses):
+    return int(Fraction(sum(losses), len(losses)) + Fraction(1, 2))
+
+
+def check_against_a_sort(name):
+    """Compares a run that keeps little, and grows, with Python's sort of one that keeps all."""
+    command(f"run {name}-all --model model.json --years 1000000 --keep 100000")
+    every_year = sorted(report(f"{name}-all --top 1000000")[2])
+    assert [year for year, _ in every_year] == list(range(1, 1_000_001))
+
+    for years in [333_333, 1_000_000]:
+        command(f"run {name} --model model.json --years {years} --batch-years 7001 --keep 20")
+        worst = sorted(every_year[:years], key=lambda row: -row[1])
+        losses = [loss for _, loss in worst]
+        for percent in ["0.01", "0.3", "5"]:
+            size = -(-Fraction(percent) * years // 100)
+            mean, tails, ranked, _ = report(f"{name} --tail {percent}% --top {size}")
+            assert mean == average(losses)
+            assert tails == [[size, losses[size - 1], average(losses[:size]), sum(losses[:size])]]
+            assert ranked == worst[:size]
+
+
+# Most years have no loss, and many of the rest tie at the limit.
+write_model(0.02, limit=5_000_000)
+check_against_a_sort("rare")
+
+write_model(1.5)
+check_against_a_sort("frequent")
+
+# Two ways to split up 50 million years, of which only one needs replays, give the same figures.
+command("run lean --model model.json --years 50000000 --keep 1000")
+command("run ample --model model.json --years 50000000 --batch-years 10000000 --keep 150000")
+lean, ample = report("lean --top 1000"), report("ample --top 1000")
+assert lean[:3] == ample[:3]
+assert ample[3] == "replayed 0 of 5 batches\n"
+
+# The 1% tail has about 1000 years from each batch, so about half of them kept too few.
+assert 200 < int(lean[3].split()[1]) < 300, lean[3]
