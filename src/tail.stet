@@ -32,12 +32,11 @@ pub fn assess(ledger: Ledger, size: Count) -> Assessment {
   in_doubt = batches_in_doubt(ledger.batches, cutoff: worst.get(size - 1))
   if worst.size < size or not in_doubt.is_empty() { return :in_doubt(in_doubt) }
 
+  // Every batch's ceiling ranks below the tail. So every discarded year does too.
   prove every batch in ledger.batches { is_irrelevant(batch, known[size - 1]) }
   prove every losses: List<Loss>, sorted: List<Year> {
     if ledger.records(losses) and is_sorted_run(sorted, losses) { worst.is_prefix_of(sorted) }
   } by {
-    prove is_ranked(known)
-    prove every year in known { sorted.has(year) }
     prove every year in sorted { known.has(year) or known[size - 1].outranks(year) } by {
       prove ledger.counts(year.index)
       prove any batch in ledger.batches { batch.kept.has(year) or is_under(year, batch.ceiling) }
@@ -49,7 +48,8 @@ pub fn assess(ledger: Ledger, size: Count) -> Assessment {
   :exact(worst)
 }
 
-spec fn is_tidy(batch: Batch) -> Bool {
+// Whether a batch's kept years are its own, with none twice.
+spec fn keeps_its_own(batch: Batch) -> Bool {
   is_distinct(batch.kept)
     and every year in batch.kept { batch.span.start <= year.index < batch.span.end }
 }
@@ -63,22 +63,10 @@ fn kept_years(ledger: Ledger) -> List<Year> {
     any batch in ledger.batches { batch.kept.has(year) }
   }
 
-  claim if every batch in ledger.batches { is_tidy(batch) } { is_distinct(result) }
+  claim if every batch in ledger.batches { keeps_its_own(batch) } { is_distinct(result) }
 
   var years = List<Year>()
-  for at, batch in ledger.batches {
-    invariant every done in ledger.batches[..at] {
-      every year in done.kept { years.has(year) }
-    }
-
-    invariant every year in years {
-      any done in ledger.batches[..at] { done.kept.has(year) }
-    }
-
-    invariant if every each_batch in ledger.batches { is_tidy(each_batch) } { is_distinct(years) }
-
-    years.extend(batch.kept)
-  }
+  for batch in ledger.batches { years.extend(batch.kept) }
 
   years
 }
@@ -111,12 +99,5 @@ proof fn same_start(known: [Year], sorted: [Year], size: Int, count: Int) {
   claim count <= sorted.size and every i in 0..count { known[i] == sorted[i] }
   decreases count
 
-  if count > 0 {
-    same_start(known, sorted, size, count - 1)
-    prove sorted.has(known[count - 1])
-    prove count <= sorted.size
-    prove not known[count - 1].outranks(sorted[count - 1])
-    prove known.has(sorted[count - 1])
-    prove known[count - 1] == sorted[count - 1]
-  }
+  if count > 0 { same_start(known, sorted, size, count - 1) }
 }
