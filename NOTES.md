@@ -20,3 +20,22 @@
 4. Batches from different model versions, or different seeds, are never combined.
 5. The same model and seed always give me the same years, however the work was split up.
 6. I don't wait for the replay of a batch that has nothing to add to my tail.
+
+## Other rules that a user would notice
+
+- Any change to a model's contents makes a new version, even to a name. Spacing and the order of an
+  object's fields don't.
+- A build whose random draws differ gives the same model a new version too. It can report from an
+  older run's kept years, but can't resume, extend or replay that run.
+- A run keeps a copy of its model. If `--model` is left out, later edits to the file have no effect.
+- `--batch-years` and `--keep` can change from one `run` to the next, and apply only to new batches.
+- `--years` can be lowered, but not below the last committed year.
+- `report` and `plan` refuse an unfinished run, and a tail that's longer than the run. A `--top`
+  that's longer lists every year.
+- A replay keeps the batch's expected share of the tail, plus a quarter and 32 more years. If ties
+  use that up, the batch is replayed a second and last time.
+- If a year's loss would pass 2^63 - 1, the run stops and names that year. Nothing is capped.
+- A damaged, renamed or foreign batch file stops every command until it's removed. Files in the
+  folder that aren't `run.settings` or `*.batch` are ignored.
+- The limits are 10^12 years in a run, 10^8 in a batch, 10^9 claims a year in a line, 10^15 for an
+  amount in a model, and ten decimal places in a percentage.
