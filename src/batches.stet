@@ -15,14 +15,26 @@ pub Batch is Bytes { is_saved = true }
 pub spec fn describes(batch: Batch, losses: [Loss]) -> Bool {
   batch.span.end <= losses.size
     and batch.total == losses[batch.span.start..batch.span.end].sum()
-    and (every year in batch.kept {
-      batch.span.start <= year.index < batch.span.end and year.loss == losses[year.index]
-    })
+    and (every year in batch.kept { is_year_of(year, batch.span, losses) })
     and is_ranked(batch.kept)
+    and has_exact_ceiling(batch, losses)
     and every index in batch.span.start..batch.span.end {
       batch.kept.has(Year { index, loss: losses[index] })
         or is_under(Year { index, loss: losses[index] }, batch.ceiling)
     }
+}
+
+pub spec fn is_year_of(year: Year, span: Span, losses: [Loss]) -> Bool {
+  span.start <= year.index < span.end and losses.get(year.index) == year.loss
+}
+
+// A ceiling is a year that really was discarded. One that's merely high enough would give the right
+// figures too, but after needless replays.
+spec fn has_exact_ceiling(batch: Batch, losses: [Loss]) -> Bool {
+  ceiling = batch.ceiling else return batch.kept.size == batch.span.size()
+  batch.kept.size < batch.span.size()
+    and is_year_of(ceiling, batch.span, losses)
+    and every year in batch.kept { year.outranks(ceiling) }
 }
 
 pub fn is_under(year: Year, ceiling: Year?) -> Bool {
@@ -33,6 +45,7 @@ pub fn is_under(year: Year, ceiling: Year?) -> Bool {
 pub fn summarize(take origin: Origin, span: Span, losses: [Loss], keep: Index) -> Batch {
   require losses.size == span.size()
   claim result.origin == old origin and result.span == span
+  claim result.kept.size == min(keep, span.size())
   claim every run: List<Loss> {
     if span.end <= run.size and run[span.start..span.end] == losses { describes(result, run) }
   }
@@ -41,6 +54,14 @@ pub fn summarize(take origin: Origin, span: Span, losses: [Loss], keep: Index) -
   for offset, loss in losses {
     invariant total == losses[..offset].sum()
     invariant is_distinct(kept) and is_above(kept, ceiling)
+    invariant if ceiling is some(highest) {
+      keep <= kept.size < offset
+        and span.start <= highest.index < span.start + offset
+        and highest.loss == losses[highest.index - span.start]
+    } else {
+      kept.size == offset
+    }
+
     invariant every year in kept {
       span.start <= year.index < span.start + offset
         and year.loss == losses[year.index - span.start]
@@ -74,6 +95,12 @@ fn discard_beyond(keep: Index, edit kept: List<Year>, edit ceiling: Year?) {
   claim every year in kept { (old kept).has(year) }
   claim every year in old kept { kept.has(year) or is_under(year, ceiling) }
   claim if old ceiling is some(highest) { is_under(highest, ceiling) }
+  claim kept.size == min(keep, old kept.size)
+  claim if old kept.size <= keep {
+    ceiling == old ceiling
+  } else {
+    ceiling is some(highest) and (old kept).has(highest)
+  }
 
   sort_worst_first(edit kept)
   if kept.size > keep {
