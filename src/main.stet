@@ -7,6 +7,7 @@ import ./display
 import ./ledger { Ledger }
 import ./model { Model }
 import ./runs { Question }
+import ./sampler
 import ./settings { Request }
 import ./store { BatchYears }
 import ./widths { Width }
@@ -16,6 +17,13 @@ import ./years { Count, Index }
 // folder's lock was taken.
 claim before store.save_batch(_, saved) {
   Ledger.add(_, saved) returned _ or Ledger.widen(_, _, saved) returned _
+}
+
+// Whatever is saved is true of the model and the seed that it's marked with.
+claim before store.save_batch(_, saved) {
+  any sampler.model_version(model) returned version {
+    version == saved.origin.model_version and runs.is_drawn_from(saved, model)
+  }
 }
 
 claim before store.save_batch(folder, _) { store.lock(folder) returned _ }

@@ -1,16 +1,17 @@
 // A run on disk, and the work that's done on it.
 import io
 import tasks
-import ./batches { Batch, Origin, summarize }
+import ./batches { Batch, Origin, describes, summarize }
 import ./figures { Figures, Query }
 import ./ledger { Ledger, Refusal }
+import ./model { Model }
 import ./replays { Search }
-import ./sampler
+import ./sampler { draws }
 import ./settings { Request }
 import ./store { Contents, Settings }
 import ./tail
 import ./widths { Width }
-import ./years { Count, Index, Span }
+import ./years { Count, Index, Loss, Span }
 
 pub type Run { pub readonly settings: Settings, pub readonly ledger: Ledger }
 
@@ -39,6 +40,15 @@ pub Problem is Shown {
         "year {last_year} is committed already, so --years can't be less than that"
       :refused(name, why) => "{name} can't be part of this run, as {why.reason}"
       :replay_refused(name, why) => "the replay of {name} can't be used, as {why.reason}"
+    }
+  }
+}
+
+// Whether a batch tells the truth about the years that a model gives with the batch's seed.
+pub spec fn is_drawn_from(batch: Batch, model: Model) -> Bool {
+  every losses: List<Loss> {
+    if draws(model, batch.origin.seed, losses) and batch.span.end <= losses.size {
+      describes(batch, losses)
     }
   }
 }
@@ -142,6 +152,15 @@ fn Run.query(self, question: Question) -> Query {
 // The batch is marked with the version that this build gives the model, and not with the saved one,
 // so that the ledger refuses it if they differ.
 fn Run.simulate(self, span: Span, keep: Index) -> Batch {
+  claim if succeeds {
+    result.span == span
+      and result.kept.size == min(keep, span.size())
+      and result.origin.seed == @settings.origin.seed
+      and result.origin.model_version == sampler.model_version(@settings.model)
+  }
+
+  claim if succeeds { is_drawn_from(result, @settings.model) }
+
   // A signal stops the work here. The batch before was saved as cleanup, so it isn't lost.
   if not tasks.yield_now() { fail Problem.interrupted }
 

@@ -23,9 +23,25 @@ pub LossTooLarge is Shown {
   }
 }
 
+// Whether `losses` is the start of the one sequence of years that a model and a seed give.
+pub spec fn draws(model: Model, seed: Int, losses: [Loss]) -> Bool {
+  every index: Index {
+    if index < losses.size {
+      year_loss(model, seed, index) returns loss and loss == losses[index]
+    }
+  }
+}
+
 // Returns the loss of each year in the span, working on all cores.
 pub fn losses(model: Model, seed: Int, span: Span) -> List<Loss> {
   claim if succeeds { result.size == span.size() }
+
+  // A year's loss is the same in whatever span it's drawn, and no span fails if its years don't.
+  claim every run: List<Loss> {
+    if draws(model, seed, run) and span.end <= run.size {
+      succeeds and result == run[span.start..span.end]
+    }
+  }
 
   parallel.filled_by(span.size(), offset => year_loss(model, seed, span.start + offset))
 }
