@@ -31,12 +31,17 @@ pub spec fn Ledger.counts(self, index: Int) -> Bool {
   any batch in @batches { batch.span.start <= index < batch.span.end }
 }
 
-// Whether this is a finished and truthful record of a run in which year i loses `losses[i]`.
-pub spec fn Ledger.records(self, losses: [Loss]) -> Bool {
-  losses.size == @years
-    and (every index in 0..@years { @counts(index) })
-    and every batch in @batches { describes(batch, losses) }
+pub spec fn Ledger.is_finished(self) -> Bool {
+  every index in 0..@years { @counts(index) }
 }
+
+// Whether the batches so far tell the truth about a run in which year i loses `losses[i]`.
+pub spec fn Ledger.agrees_with(self, losses: [Loss]) -> Bool {
+  losses.size == @years and every batch in @batches { describes(batch, losses) }
+}
+
+// Whether this is a finished and truthful record of such a run.
+pub spec fn Ledger.records(self, losses: [Loss]) -> Bool { @is_finished() and @agrees_with(losses) }
 
 pub fn Ledger.add(edit self, take batch: Batch) {
   claim succeeds
@@ -49,6 +54,16 @@ pub fn Ledger.add(edit self, take batch: Batch) {
   claim @origin == old @origin and @years == old @years
   claim if succeeds { is_permutation(@batches, old @batches + [old batch]) }
   claim if fails { @batches == old @batches }
+  claim every index: Int {
+    @counts(index)
+      == ((old self).counts(index)
+        or (succeeds and old batch.span.start <= index < old batch.span.end))
+  }
+
+  // A true batch keeps the ledger true.
+  claim every losses: List<Loss> {
+    if (old self).agrees_with(losses) and describes(old batch, losses) { @agrees_with(losses) }
+  }
 
   if batch.origin.model_version != @origin.model_version { fail Refusal.other_version }
   if batch.origin.seed != @origin.seed { fail Refusal.other_seed }
@@ -70,6 +85,11 @@ pub fn Ledger.widen(edit self, at: Size, take replay: Batch) {
   claim @batches
     == if succeeds { (old @batches).with_item_at(at, old replay) } else { old @batches }
 
+  // A true replay keeps the ledger true.
+  claim every losses: List<Loss> {
+    if (old self).records(losses) and describes(old replay, losses) { @records(losses) }
+  }
+
   if replay.origin.model_version != @origin.model_version { fail Refusal.other_version }
   if not replay.widens(@batches[at]) { fail Refusal.not_repeated }
   @batches[at] = replay
@@ -85,6 +105,9 @@ pub fn Ledger.gaps(self) -> List<Span> {
     gap.end <= @years
       and every batch in @batches { batch.span.end <= gap.start or gap.end <= batch.span.start }
   }
+
+  claim every i in 0..result.size, j in i + 1..result.size { result[i].end <= result[j].start }
+  claim result.is_empty() == @is_finished()
 
   var gaps = List<Span>(), start: Index = 0
   for batch in @batches {

@@ -14,6 +14,7 @@ import ./widths { Width }
 import ./years { Count, Index, Loss, Span }
 
 pub type Run { pub readonly settings: Settings, pub readonly ledger: Ledger }
+  claim @ledger.origin == @settings.origin and @ledger.years == @settings.years
 
 // What the user asks of a run: its `top` worst years, and a tail of each width.
 pub data Question { top: Count, tails: List<Width> }
@@ -53,13 +54,42 @@ pub spec fn is_drawn_from(batch: Batch, model: Model) -> Bool {
   }
 }
 
+// Whether `losses` has the loss that the run's model and seed give each of its years.
+spec fn Run.draws(self, losses: [Loss]) -> Bool {
+  losses.size == @settings.years and draws(@settings.model, @settings.origin.seed, losses)
+}
+
+// Whether every batch that was read from the disk is true of this model. It's all that the claims
+// below take on trust, and main.stet proves that every batch is true when it's saved.
+spec fn files_are_drawn_from(model: Model) -> Bool {
+  every store.read(_) returned contents {
+    every batch in contents.batches { is_drawn_from(batch, model) }
+  }
+}
+
 // Reads a run as it stands, even while another process works on it.
 pub fn open(folder: Path) -> Run {
+  claim if succeeds {
+    any store.read(from) returned contents {
+      from == folder and contents.settings is some(saved) and identical(saved, result.settings)
+    }
+  }
+
+  claim every losses: List<Loss> {
+    if succeeds and result.draws(losses) and files_are_drawn_from(result.settings.model) {
+      result.ledger.agrees_with(losses)
+    }
+  }
+
   Contents { settings: saved, batches } = take store.read(folder)
   Run.new(saved else fail Problem.no_run, batches)
 }
 
 fn Run.new(take settings: Settings, take batches: List<Batch>) -> Run {
+  claim if succeeds {
+    identical(result.settings, old settings) and is_permutation(result.ledger.batches, old batches)
+  }
+
   var ledger = Ledger.new(settings.origin, settings.years)
   for batch in take batches {
     name = store.batch_name(batch)
@@ -71,6 +101,14 @@ fn Run.new(take settings: Settings, take batches: List<Batch>) -> Run {
 
 // Starts, resumes or extends the run in a folder. Returns it, and how many batches it simulated.
 pub fn advance(folder: Path, request: Request) -> (Run, Int) {
+  // Each year of the run is in the ledger, with the loss that the model gives it.
+  claim if succeeds { result.0.ledger.is_finished() }
+  claim every losses: List<Loss> {
+    if succeeds and result.0.draws(losses) and files_are_drawn_from(result.0.settings.model) {
+      result.0.ledger.records(losses)
+    }
+  }
+
   // A mistyped name shouldn't leave an empty folder behind.
   if not io.exists(folder) { _ = settings.decide(none, request) }
   io.make_folders(folder)
@@ -85,18 +123,61 @@ pub fn advance(folder: Path, request: Request) -> (Run, Int) {
   var run = Run.new(decided, batches), simulated = 0
   if saved != run.settings { store.save_settings(folder, run.settings) }
 
-  batch_years = run.settings.batch_years
-  for gap in run.ledger.gaps() {
-    for start in gap.start..gap.end by batch_years {
-      batch =
-        run.simulate(Span { start, end: min(start + batch_years, gap.end) }, run.settings.keep)
-      run.ledger.add(batch) catch why { fail Problem.refused(store.batch_name(batch), why) }
-      as_cleanup(() => store.save_batch(folder, batch))
-      simulated += 1
+  gaps = run.ledger.gaps()
+  spec before = run
+  for at, gap in gaps {
+    invariant identical(run.settings, before.settings)
+    invariant every index in 0..run.ledger.years {
+      run.ledger.counts(index) or any later in gaps[at..] { later.start <= index < later.end }
     }
+
+    invariant every losses: List<Loss> {
+      if before.draws(losses) and before.ledger.agrees_with(losses) {
+        run.ledger.agrees_with(losses)
+      }
+    }
+
+    simulated += run.fill(folder, gap)
   }
 
   (run, simulated)
+}
+
+// Simulates and commits the years of a gap. Returns how many batches that took.
+fn Run.fill(edit self, folder: Path, gap: Span) -> Int {
+  claim identical(@settings, old @settings)
+  claim every index: Int {
+    if succeeds {
+      @ledger.counts(index) == ((old @ledger).counts(index) or gap.start <= index < gap.end)
+    }
+  }
+
+  claim every losses: List<Loss> {
+    if succeeds and @draws(losses) and (old @ledger).agrees_with(losses) {
+      @ledger.agrees_with(losses)
+    }
+  }
+
+  var start = gap.start, simulated = 0
+  while start < gap.end {
+    invariant identical(@settings, old @settings) and gap.start <= start <= gap.end
+    invariant every index: Int {
+      @ledger.counts(index) == ((old @ledger).counts(index) or gap.start <= index < start)
+    }
+
+    invariant every losses: List<Loss> {
+      if @draws(losses) and (old @ledger).agrees_with(losses) { @ledger.agrees_with(losses) }
+    }
+
+    span = Span { start, end: min(start + @settings.batch_years, gap.end) }
+    batch = @simulate(span, @settings.keep)
+    @ledger.add(batch) catch why { fail Problem.refused(store.batch_name(batch), why) }
+    as_cleanup(() => store.save_batch(folder, batch))
+    start = span.end
+    simulated += 1
+  }
+
+  simulated
 }
 
 // Answers a question about a finished run. Each replay that this takes is committed as it's made,
@@ -133,9 +214,7 @@ pub fn Run.batches_in_doubt(self, question: Question) -> List<Size> {
 // Puts a question in numbers of years, or fails if the run can't answer it.
 fn Run.query(self, question: Question) -> Query {
   // Nothing is reported from a run that lacks a year.
-  claim if succeeds {
-    every index in 0..@ledger.years { @ledger.counts(index) }
-  }
+  claim if succeeds { @ledger.is_finished() }
 
   years = @ledger.years
   if not @ledger.gaps().is_empty() { fail Problem.unfinished(@ledger.years_done(), years) }
