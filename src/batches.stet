@@ -37,6 +37,10 @@ spec fn has_exact_ceiling(batch: Batch, losses: [Loss]) -> Bool {
     and every year in batch.kept { year.outranks(ceiling) }
 }
 
+pub spec fn Batch.discarded(self, year: Year) -> Bool {
+  @span.start <= year.index < @span.end and not @kept.has(year)
+}
+
 pub fn is_under(year: Year, ceiling: Year?) -> Bool {
   ceiling is some(highest) and not year.outranks(highest)
 }

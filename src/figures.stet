@@ -1,6 +1,6 @@
 // The numbers in a report.
 import ./ledger { Ledger }
-import ./tail { is_sorted_run }
+import ./tail { is_sorted_run, is_tail_kept }
 import ./years { Count, Loss, Year }
 
 // The `size` worst years. `threshold` is the smallest loss among them.
@@ -15,6 +15,7 @@ pub data Query { top: Count, tail_sizes: List<Count> }
 // Returns how far down the ranking the query goes.
 pub fn Query.depth(self) -> Count {
   claim result >= @top and every size in @tail_sizes { result >= size }
+  claim result == @top or @tail_sizes.has(result)
 
   max(@top, @tail_sizes.max() else @top)
 }
@@ -41,6 +42,13 @@ pub fn answer(ledger: Ledger, query: Query) -> Figures? {
         and figures.ranked.is_prefix_of(sorted)
         and figures.tails.size == query.tail_sizes.size
         and every i, size in query.tail_sizes { is_tail_of(figures.tails[i], size, sorted) }
+    }
+  }
+
+  // There are figures unless a batch discarded a year that the query needs.
+  claim every losses: List<Loss>, sorted: List<Year> {
+    if ledger.records(losses) and is_sorted_run(sorted, losses) {
+      (result is not none) == is_tail_kept(ledger, sorted, query.depth())
     }
   }
 

@@ -8,9 +8,19 @@ pub type Assessment = exact(List<Year>) | in_doubt(List<Size>)
 
 // Whether `sorted` is what comes of sorting every year of a run, worst first.
 pub spec fn is_sorted_run(sorted: [Year], losses: [Loss]) -> Bool {
-  is_ranked(sorted)
+  sorted.size == losses.size
+    and is_ranked(sorted)
     and (every year in sorted { year.index < losses.size and year.loss == losses[year.index] })
     and every index in 0..losses.size { sorted.has(Year { index, loss: losses[index] }) }
+}
+
+// Whether a batch discarded one of the `size` worst years of the run, and so has to be replayed.
+pub spec fn needs_replay(batch: Batch, sorted: [Year], size: Int) -> Bool {
+  any rank in 0..min(size, sorted.size) { batch.discarded(sorted[rank]) }
+}
+
+pub spec fn is_tail_kept(ledger: Ledger, sorted: [Year], size: Int) -> Bool {
+  size <= sorted.size and every batch in ledger.batches { not needs_replay(batch, sorted, size) }
 }
 
 // Looks for the `size` worst years of a finished run.
@@ -24,12 +34,41 @@ pub fn assess(ledger: Ledger, size: Count) -> Assessment {
     }
   }
 
+  // A batch is passed over only if its ceiling ranks below the whole tail.
+  claim if result is :exact(worst) {
+    every batch in ledger.batches, year in worst {
+      if batch.ceiling is some(ceiling) { year.outranks(ceiling) }
+    }
+  }
+
+  // There's an answer whenever the tail was kept. Otherwise each batch that lacks a year is named.
+  claim every losses: List<Loss>, sorted: List<Year> {
+    if ledger.records(losses) and is_sorted_run(sorted, losses) {
+      match result {
+        :exact(_) => is_tail_kept(ledger, sorted, size)
+        :in_doubt(positions) => not is_tail_kept(ledger, sorted, size)
+          and every at, batch in ledger.batches {
+            if needs_replay(batch, sorted, size) { positions.has(at) }
+          }
+      }
+    }
+  }
+
   var worst = kept_years(ledger)
   sort_worst_first(edit worst)
   spec known = worst
   worst.truncate(size)
 
   in_doubt = batches_in_doubt(ledger.batches, cutoff: worst.get(size - 1))
+  spec cutoff = known.get(size - 1)
+  prove every losses: List<Loss>, sorted: List<Year> {
+    if ledger.records(losses) and is_sorted_run(sorted, losses) {
+      is_fair_cutoff(cutoff, ledger, sorted, size)
+    }
+  } by {
+    kept_years_give_a_fair_cutoff(known, ledger, losses, sorted, size)
+  }
+
   if worst.size < size or not in_doubt.is_empty() { return :in_doubt(in_doubt) }
 
   // Every batch's ceiling ranks below the tail. So every discarded year does too.
@@ -74,6 +113,7 @@ fn kept_years(ledger: Ledger) -> List<Year> {
 // `cutoff` is the last year of the tail going by the kept years, or none if too few were kept.
 fn batches_in_doubt(batches: [Batch], cutoff: Year?) -> List<Size> {
   claim every at in 0..batches.size { result.has(at) == not is_irrelevant(batches[at], cutoff) }
+  claim result.is_empty() == every batch in batches { is_irrelevant(batch, cutoff) }
 
   var in_doubt = List<Size>()
   for at, batch in batches {
@@ -89,6 +129,45 @@ fn is_irrelevant(batch: Batch, cutoff: Year?) -> Bool {
   cutoff is some(last) and last.outranks(ceiling)
 }
 
+// Whether a cutoff rules out no batch that needs a replay, and rules out all if none does.
+spec fn is_fair_cutoff(cutoff: Year?, ledger: Ledger, sorted: [Year], size: Int) -> Bool {
+  (every batch in ledger.batches {
+    if needs_replay(batch, sorted, size) { not is_irrelevant(batch, cutoff) }
+  })
+    and if is_tail_kept(ledger, sorted, size) {
+      cutoff is not none and every batch in ledger.batches { is_irrelevant(batch, cutoff) }
+    }
+}
+
+proof fn kept_years_give_a_fair_cutoff(
+  known: [Year],
+  ledger: Ledger,
+  losses: [Loss],
+  sorted: [Year],
+  size: Count,
+) {
+  require ledger.records(losses), is_sorted_run(sorted, losses), is_ranked(known)
+  require every year in known { sorted.has(year) }
+  require every batch in ledger.batches, year in batch.kept { known.has(year) }
+  claim is_fair_cutoff(known.get(size - 1), ledger, sorted, size)
+
+  if size <= known.size { ranks_no_higher(known, sorted, size - 1) }
+  prove every batch in ledger.batches {
+    if needs_replay(batch, sorted, size) { not is_irrelevant(batch, known.get(size - 1)) }
+  }
+
+  if is_tail_kept(ledger, sorted, size) {
+    prove every rank in 0..size { known.has(sorted[rank]) } by {
+      prove ledger.counts(sorted[rank].index)
+    }
+
+    has_the_start(known, sorted, size)
+    prove every batch in ledger.batches { is_irrelevant(batch, known[size - 1]) } by {
+      if batch.ceiling is some(ceiling) { prove sorted.has(ceiling) and batch.discarded(ceiling) }
+    }
+  }
+}
+
 // If all that `known` lacks ranks below its first `size` years, those are the first of `sorted`
 // too.
 proof fn same_start(known: [Year], sorted: [Year], size: Int, count: Int) {
@@ -100,4 +179,27 @@ proof fn same_start(known: [Year], sorted: [Year], size: Int, count: Int) {
   decreases count
 
   if count > 0 { same_start(known, sorted, size, count - 1) }
+}
+
+// Leaving years out of a ranking can only put lesser ones in their places.
+proof fn ranks_no_higher(known: [Year], sorted: [Year], rank: Int) {
+  require 0 <= rank < known.size
+  require is_ranked(known), is_ranked(sorted)
+  require every year in known { sorted.has(year) }
+  claim rank < sorted.size and not known[rank].outranks(sorted[rank])
+  decreases rank
+
+  if rank > 0 { ranks_no_higher(known, sorted, rank - 1) }
+}
+
+// If `known` has the first `count` years of `sorted` anywhere, it starts with them.
+proof fn has_the_start(known: [Year], sorted: [Year], count: Int) {
+  require 0 <= count <= sorted.size
+  require is_ranked(known), is_ranked(sorted)
+  require every year in known { sorted.has(year) }
+  require every rank in 0..count { known.has(sorted[rank]) }
+  claim count <= known.size and every rank in 0..count { known[rank] == sorted[rank] }
+  decreases count
+
+  if count > 0 { has_the_start(known, sorted, count - 1) }
 }
