@@ -136,6 +136,28 @@ pub fn Search.next(edit self, ledger: Ledger) -> Replay? {
   none
 }
 
+// Widening a batch leaves the search where it was.
+pub proof fn widening_is_followed(
+  search: Search,
+  before: Ledger,
+  after: Ledger,
+  at: Int,
+  sorted: [Year],
+) {
+  require search.follows(before, sorted),
+    0 <= at < before.batches.size,
+    before.batches.size == after.batches.size
+  require after.batches == before.batches.with_item_at(at, after.batches[at])
+  require after.batches[at].widens(before.batches[at])
+  claim search.follows(after, sorted)
+
+  prove every year in before.batches[at].kept { after.batches[at].kept.has(year) }
+  prove every head in search.heads.items() { is_in_place(head, after.batches) }
+  prove every head in search.heads.items(), year in sorted {
+    leads(head, year, before.batches) == leads(head, year, after.batches)
+  }
+}
+
 fn Search.add_head(edit self, batch: Batch, at: Size, rank: Size) {
   proved require every head in @heads.items() { head.at != at }
   claim @size == old @size and @found == old @found

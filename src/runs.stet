@@ -1,17 +1,17 @@
 // A run on disk, and the work that's done on it.
 import io
 import tasks
-import ./batches { Batch, Origin, describes, summarize }
+import ./batches { Batch, Origin, describes, summarize, true_replay_widens }
 import ./figures { Figures, Query }
 import ./ledger { Ledger, Refusal }
 import ./model { Model }
-import ./replays { Search }
+import ./replays { Search, widening_is_followed }
 import ./sampler { draws }
 import ./settings { Request }
 import ./store { Contents, Settings }
-import ./tail
+import ./tail { is_sorted_run, is_tail_kept, needs_replay }
 import ./widths { Width }
-import ./years { Count, Index, Loss, Span }
+import ./years { Count, Index, Loss, Span, Year }
 
 pub type Run { pub readonly settings: Settings, pub readonly ledger: Ledger }
   claim @ledger.origin == @settings.origin and @ledger.years == @settings.years
@@ -57,6 +57,11 @@ pub spec fn is_drawn_from(batch: Batch, model: Model) -> Bool {
 // Whether `losses` has the loss that the run's model and seed give each of its years.
 spec fn Run.draws(self, losses: [Loss]) -> Bool {
   losses.size == @settings.years and draws(@settings.model, @settings.origin.seed, losses)
+}
+
+// Whether the run is finished and true to its model, and `sorted` is all of its years in order.
+spec fn Run.is_true(self, losses: [Loss], sorted: [Year]) -> Bool {
+  @draws(losses) and @ledger.records(losses) and is_sorted_run(sorted, losses)
 }
 
 // Whether every batch that was read from the disk is true of this model. It's all that the claims
@@ -187,19 +192,80 @@ pub fn report(folder: Path, question: Question) -> Report {
   var run = open(folder)
   query = run.query(question)
 
-  var search = Search.new(run.ledger, query.depth()), replayed = Set<Size>()
-  while search.next(run.ledger) is some(replay) {
-    batch = run.simulate(run.ledger.batches[replay.at].span, replay.keep)
-    run.ledger.widen(replay.at, batch) catch why {
+  batches_replayed = run.replay(folder, query.depth())
+  exact = figures.answer(run.ledger, query) else panic("the search left a batch in doubt")
+  Report { run, figures: exact, batches_replayed }
+}
+
+// Replays and commits batches until the `size` worst years are kept. Returns how many it replayed.
+fn Run.replay(edit self, folder: Path, size: Count) -> Int {
+  require size <= @ledger.years
+  claim identical(@settings, old @settings)
+
+  // The replays are enough, and leave the ledger true.
+  claim every losses: List<Loss>, sorted: List<Year> {
+    if succeeds and (old self).is_true(losses, sorted) {
+      @ledger.records(losses) and is_tail_kept(@ledger, sorted, size)
+    }
+  }
+
+  // No batch is replayed unless it discarded one of those years.
+  claim before Run.simulate(_, span, _) {
+    every losses: List<Loss>, sorted: List<Year> {
+      if (old self).is_true(losses, sorted) {
+        any batch in old @ledger.batches {
+          batch.span == span and needs_replay(batch, sorted, size)
+        }
+      }
+    }
+  }
+
+  // The build that made a run never refuses a replay of it.
+  claim every losses: List<Loss>, sorted: List<Year> {
+    if (old self).is_true(losses, sorted)
+        and @ledger.origin.model_version == sampler.model_version(@settings.model) {
+      never fails Problem.replay_refused(_, _)
+    }
+  }
+
+  var search = Search.new(@ledger, size), replayed = Set<Size>()
+  while search.next(@ledger) is some(replay) {
+    invariant identical(@settings, old @settings) and search.size == size
+    invariant @ledger.batches.size == old @ledger.batches.size
+    invariant every at, batch in old @ledger.batches {
+      @ledger.batches[at].span == batch.span and batch.kept.is_prefix_of(@ledger.batches[at].kept)
+    }
+
+    invariant every losses: List<Loss>, sorted: List<Year> {
+      if (old self).is_true(losses, sorted) {
+        @ledger.records(losses) and search.follows(@ledger, sorted)
+      }
+    }
+
+    spec before = @ledger
+    saved = @ledger.batches[replay.at]
+    batch = @simulate(saved.span, replay.keep)
+    prove every losses: List<Loss>, sorted: List<Year> {
+      if (old self).is_true(losses, sorted) and batch.origin == saved.origin { batch.widens(saved) }
+    } by {
+      true_replay_widens(batch, saved, losses)
+    }
+
+    @ledger.widen(replay.at, batch) catch why {
       fail Problem.replay_refused(store.batch_name(batch), why)
+    }
+
+    prove every losses: List<Loss>, sorted: List<Year> {
+      if (old self).is_true(losses, sorted) { search.follows(@ledger, sorted) }
+    } by {
+      widening_is_followed(search, before, @ledger, replay.at, sorted)
     }
 
     as_cleanup(() => store.save_batch(folder, batch))
     replayed.add(replay.at)
   }
 
-  exact = figures.answer(run.ledger, query) else panic("the search left a batch in doubt")
-  Report { run, figures: exact, batches_replayed: replayed.size }
+  replayed.size
 }
 
 // Returns the batches whose ceilings don't rule them out. A report replays no others, and may
@@ -239,6 +305,7 @@ fn Run.simulate(self, span: Span, keep: Index) -> Batch {
   }
 
   claim if succeeds { is_drawn_from(result, @settings.model) }
+  claim never fails Problem.replay_refused(_, _)
 
   // A signal stops the work here. The batch before was saved as cleanup, so it isn't lost.
   if not tasks.yield_now() { fail Problem.interrupted }
