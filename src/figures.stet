@@ -33,15 +33,21 @@ spec fn is_tail_of(tail: Tail, size: Int, sorted: [Year]) -> Bool {
     and is_average(tail.average, tail.sum, size)
 }
 
+// Whether the figures are those that adding up and sorting every simulated year would give.
+pub spec fn are_exact(figures: Figures, query: Query, losses: [Loss], sorted: [Year]) -> Bool {
+  figures.total == losses.sum()
+    and is_average(figures.mean, figures.total, losses.size)
+    and figures.ranked.size == query.top
+    and figures.ranked.is_prefix_of(sorted)
+    and figures.tails.size == query.tail_sizes.size
+    and every i, size in query.tail_sizes { is_tail_of(figures.tails[i], size, sorted) }
+}
+
 // Returns the figures of a finished run, or none if a batch has to be replayed first.
 pub fn answer(ledger: Ledger, query: Query) -> Figures? {
-  // The ranked years and the tails are those that sorting every simulated year would give.
   claim every losses: List<Loss>, sorted: List<Year> {
     if ledger.records(losses) and is_sorted_run(sorted, losses) and result is some(figures) {
-      figures.ranked.size == query.top
-        and figures.ranked.is_prefix_of(sorted)
-        and figures.tails.size == query.tail_sizes.size
-        and every i, size in query.tail_sizes { is_tail_of(figures.tails[i], size, sorted) }
+      are_exact(figures, query, losses, sorted)
     }
   }
 
@@ -53,7 +59,7 @@ pub fn answer(ledger: Ledger, query: Query) -> Figures? {
   }
 
   :exact(worst) = tail.assess(ledger, query.depth()) else return none
-  total = ledger.batches.sum(batch => batch.total)
+  total = ledger.total()
   Figures {
     total,
     mean: average(total, ledger.years),

@@ -120,3 +120,34 @@ pub fn Ledger.gaps(self) -> List<Span> {
 }
 
 pub fn Ledger.years_done(self) -> Int { @batches.sum(batch => batch.span.size()) }
+
+// Returns the sum of all the losses so far.
+pub fn Ledger.total(self) -> i128 {
+  claim every losses: List<Loss> {
+    if @records(losses) { result == losses.sum() }
+  }
+
+  prove every losses: List<Loss> {
+    if @records(losses) { @batches.sum(batch => batch.total) == losses.sum() }
+  } by {
+    prove @counts(0) and @counts(@years - 1)
+    totals_add_up(self, losses, @batches.size - 1)
+    prove @batches[@batches.size - 1].span.end == @years
+  }
+
+  @batches.sum(batch => batch.total)
+}
+
+// In a finished ledger each batch starts where the one before it ends, so their totals join up.
+proof fn totals_add_up(ledger: Ledger, losses: [Loss], last: Int) {
+  require ledger.records(losses), 0 <= last < ledger.batches.size
+  claim ledger.batches[..=last].sum(batch => batch.total)
+    == losses[..ledger.batches[last].span.end].sum()
+  decreases last
+
+  start = if last == 0 { 0 } else { ledger.batches[last - 1].span.end }
+  prove ledger.counts(start)
+  prove ledger.batches[last].span.start == start
+  prove describes(ledger.batches[last], losses)
+  if last > 0 { totals_add_up(ledger, losses, last - 1) }
+}
