@@ -97,6 +97,10 @@ fn run(folder: Path, options: RunOptions) -> Text {
 }
 
 fn TailOptions.question(self) -> Question {
+  claim result.top == @top
+  claim result.tails == @tail or (@tail.is_empty() and result.tails == widths.usual)
+  claim not result.tails.is_empty()
+
   Question { top: @top, tails: if @tail.is_empty() { widths.usual } else { @tail } }
 }
 
@@ -112,6 +116,15 @@ fn plan(folder: Path, question: Question) -> Text {
 }
 
 fn perform(command: Command) {
+  // A report is laid out from the answer to what the command line asked.
+  claim before display.report(shown, answer) {
+    command is :report(folder, options)
+      and shown == options.question()
+      and any runs.report(from, asked) returned given {
+        from == folder.path() and asked == shown and identical(given, answer)
+      }
+  }
+
   output = match command {
     :run(folder, options) => run(folder.path(), options)
     :report(folder, options) => report(folder.path(), options.question())

@@ -2,7 +2,7 @@
 import io
 import tasks
 import ./batches { Batch, Origin, describes, summarize, true_replay_widens }
-import ./figures { Figures, Query }
+import ./figures { Figures, Query, are_exact }
 import ./ledger { Ledger, Refusal }
 import ./model { Model }
 import ./replays { Search, widening_is_followed }
@@ -18,6 +18,13 @@ pub type Run { pub readonly settings: Settings, pub readonly ledger: Ledger }
 
 // What the user asks of a run: its `top` worst years, and a tail of each width.
 pub data Question { top: Count, tails: List<Width> }
+
+// Whether `query` is this question, put to a run of this many years.
+spec fn Question.is_put_as(self, query: Query, years: Count) -> Bool {
+  query.top == min(@top, years)
+    and query.tail_sizes.size == @tails.size
+    and every i, width in @tails { query.tail_sizes[i] == width.size(years) }
+}
 
 pub data Report { run: Run, figures: Figures, batches_replayed: Int }
 
@@ -188,6 +195,47 @@ fn Run.fill(edit self, folder: Path, gap: Span) -> Int {
 // Answers a question about a finished run. Each replay that this takes is committed as it's made,
 // so it isn't needed again, even after a kill.
 pub fn report(folder: Path, question: Question) -> Report {
+  // The figures are the ones asked for, and are those that drawing and sorting every year would
+  // give.
+  claim every losses: List<Loss>, sorted: List<Year> {
+    if succeeds
+        and result.run.draws(losses)
+        and is_sorted_run(sorted, losses)
+        and files_are_drawn_from(result.run.settings.model) {
+      any query: Query {
+        question.is_put_as(query, result.run.settings.years)
+          and are_exact(result.figures, query, losses, sorted)
+      }
+    }
+  }
+
+  // The model, the seed and the length are those of the run in this folder.
+  claim if succeeds {
+    any open(from) returned saved {
+      from == folder and identical(saved.settings, result.run.settings)
+    }
+  }
+
+  // The replays go as deep as the question, and no deeper.
+  claim before Run.replay(run, _, size) {
+    any query: Query {
+      question.is_put_as(query, run.settings.years) and size == query.depth()
+    }
+  }
+
+  // Only a file that's untrue can lead to the panic below.
+  claim before figures.answer(ledger, query) {
+    every losses: List<Loss>, sorted: List<Year> {
+      every open(_) returned saved {
+        if saved.draws(losses)
+            and saved.ledger.agrees_with(losses)
+            and is_sorted_run(sorted, losses) {
+          if figures.answer(ledger, query) returns exact { exact is not none }
+        }
+      }
+    }
+  }
+
   _lock = store.lock(folder)
   var run = open(folder)
   query = run.query(question)
@@ -271,6 +319,16 @@ fn Run.replay(edit self, folder: Path, size: Count) -> Int {
 // Returns the batches whose ceilings don't rule them out. A report replays no others, and may
 // replay fewer, since each replay can raise the cutoff above more ceilings.
 pub fn Run.batches_in_doubt(self, question: Question) -> List<Size> {
+  claim every losses: List<Loss>, sorted: List<Year> {
+    if succeeds and @ledger.agrees_with(losses) and is_sorted_run(sorted, losses) {
+      depth = @query(question).depth()
+      result.is_empty() == is_tail_kept(@ledger, sorted, depth)
+        and every at, batch in @ledger.batches {
+          if needs_replay(batch, sorted, depth) { result.has(at) }
+        }
+    }
+  }
+
   match tail.assess(@ledger, @query(question).depth()) {
     :exact(_) => []
     :in_doubt(positions) => positions
@@ -279,8 +337,11 @@ pub fn Run.batches_in_doubt(self, question: Question) -> List<Size> {
 
 // Puts a question in numbers of years, or fails if the run can't answer it.
 fn Run.query(self, question: Question) -> Query {
-  // Nothing is reported from a run that lacks a year.
-  claim if succeeds { @ledger.is_finished() }
+  // Nothing is reported from a run that lacks a year, and no tail that fits is refused.
+  claim succeeds
+    == (@ledger.is_finished()
+      and every width in question.tails { width.size(@ledger.years) <= @ledger.years })
+  claim if succeeds { question.is_put_as(result, @ledger.years) }
 
   years = @ledger.years
   if not @ledger.gaps().is_empty() { fail Problem.unfinished(@ledger.years_done(), years) }

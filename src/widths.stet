@@ -40,6 +40,9 @@ pub fn Width.size(self, run_years: Count) -> Count {
       and result <= run_years
   }
 
+  // This one doesn't rest on `whole_run`.
+  claim if self == :percent(1) { result == run_years.ceil_div(100) }
+
   match self {
     :years(count) => count
     :percent(percent) => Int((i128(percent.units) * run_years + whole_run - 1) / whole_run)
