@@ -35,6 +35,10 @@ pub spec fn Ledger.is_finished(self) -> Bool {
   every index in 0..@years { @counts(index) }
 }
 
+pub spec fn Ledger.has_room_for(self, span: Span) -> Bool {
+  span.end <= @years and every index in span.start..span.end { not @counts(index) }
+}
+
 // Whether the batches so far tell the truth about a run in which year i loses `losses[i]`.
 pub spec fn Ledger.agrees_with(self, losses: [Loss]) -> Bool {
   losses.size == @years and every batch in @batches { describes(batch, losses) }
@@ -58,6 +62,14 @@ pub fn Ledger.add(edit self, take batch: Batch) {
     @counts(index)
       == ((old self).counts(index)
         or (succeeds and old batch.span.start <= index < old batch.span.end))
+  }
+
+  claim if old batch.origin == @origin and (old self).has_room_for(old batch.span) { succeeds } by {
+    prove every other in old @batches {
+      if other.span.start < batch.span.end and batch.span.start < other.span.end {
+        (old self).counts(max(other.span.start, batch.span.start))
+      }
+    }
   }
 
   // A true batch keeps the ledger true.

@@ -29,6 +29,15 @@ claim before store.save_batch(_, saved) {
 claim before store.save_batch(folder, _) { store.lock(folder) returned _ }
 claim before store.save_settings(folder, _) { store.lock(folder) returned _ }
 
+// What a writer goes by was read after it took the lock.
+claim before store.save_batch(folder, _) {
+  after store.lock(_) returned _ { store.read(folder) returned _ }
+}
+
+claim before store.save_settings(folder, _) {
+  after store.lock(_) returned _ { store.read(folder) returned _ }
+}
+
 claim never uses files except [
   files.read,
   io.make_folders,
@@ -83,6 +92,13 @@ fn read_model(file: cli.File) -> Model {
 }
 
 fn run(folder: Path, options: RunOptions) -> Text {
+  claim before runs.advance(to, request) {
+    to == folder
+      and (request.seed, request.years) == (options.seed, options.years)
+      and (request.batch_years, request.keep) == (options.batch_years, options.keep)
+      and (request.model is none) == (options.model is none)
+  }
+
   request = Request {
     model: if options.model is some(file) { read_model(file) } else { none },
     seed: options.seed,

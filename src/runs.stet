@@ -121,6 +121,19 @@ pub fn advance(folder: Path, request: Request) -> (Run, Int) {
     }
   }
 
+  // The settings come from the request and this folder, and are on the disk before any new batch
+  // is.
+  claim if succeeds {
+    any store.read(from) returned contents {
+      from == folder and identical(result.0.settings, settings.decide(contents.settings, request))
+    }
+  }
+
+  claim before Run.fill(run, _, _) {
+    store.save_settings(folder, run.settings) returned _
+      or any store.read(_) returned contents { contents.settings == run.settings }
+  }
+
   // A mistyped name shouldn't leave an empty folder behind.
   if not io.exists(folder) { _ = settings.decide(none, request) }
   io.make_folders(folder)
@@ -139,6 +152,7 @@ pub fn advance(folder: Path, request: Request) -> (Run, Int) {
   spec before = run
   for at, gap in gaps {
     invariant identical(run.settings, before.settings)
+    invariant every later in gaps[at..] { run.ledger.has_room_for(later) }
     invariant every index in 0..run.ledger.years {
       run.ledger.counts(index) or any later in gaps[at..] { later.start <= index < later.end }
     }
@@ -157,6 +171,12 @@ pub fn advance(folder: Path, request: Request) -> (Run, Int) {
 
 // Simulates and commits the years of a gap. Returns how many batches that took.
 fn Run.fill(edit self, folder: Path, gap: Span) -> Int {
+  // No committed year is simulated again, and no batch that's simulated is refused.
+  proved require @ledger.has_room_for(gap)
+  proved require @ledger.origin.model_version == sampler.model_version(@settings.model)
+  claim before Run.simulate(run, span, _) { run.ledger.has_room_for(span) }
+  claim Ledger.add never failed
+
   claim identical(@settings, old @settings)
   claim every index: Int {
     if succeeds {
@@ -173,6 +193,7 @@ fn Run.fill(edit self, folder: Path, gap: Span) -> Int {
   var start = gap.start, simulated = 0
   while start < gap.end {
     invariant identical(@settings, old @settings) and gap.start <= start <= gap.end
+    invariant Ledger.add never failed
     invariant every index: Int {
       @ledger.counts(index) == ((old @ledger).counts(index) or gap.start <= index < start)
     }

@@ -39,6 +39,29 @@ pub fn decide(saved: Settings?, request: Request) -> Settings {
   claim if succeeds and request.model is some(asked) { identical(result.model, asked) }
   claim if succeeds and request.seed is some(asked) { result.origin.seed == asked }
 
+  // The rest is as asked too, and what isn't asked for stays as it was saved.
+  claim if succeeds {
+    (request.years is none or request.years == result.years)
+      and (request.batch_years is none or request.batch_years == result.batch_years)
+      and (request.keep is none or request.keep == result.keep)
+  }
+
+  claim if succeeds and saved is some(before) {
+    (request.model is not none or identical(result.model, before.model))
+      and (request.years is not none or result.years == before.years)
+      and (request.batch_years is not none or result.batch_years == before.batch_years)
+      and (request.keep is not none or result.keep == before.keep)
+  }
+
+  // Nothing else is refused.
+  claim succeeds
+    == if saved is some(before) {
+      model_version(request.model else before.model) == before.origin.model_version
+        and (request.seed is none or request.seed == before.origin.seed)
+    } else {
+      request.model is not none and request.years is not none
+    }
+
   model = request.model else saved?.model else fail Conflict.incomplete
   origin = Origin {
     model_version: model_version(model),
