@@ -42,6 +42,8 @@ pub spec fn Batch.discarded(self, year: Year) -> Bool {
 }
 
 pub fn is_under(year: Year, ceiling: Year?) -> Bool {
+  claim result == (ceiling is some(highest) and (year == highest or highest.outranks(year)))
+
   ceiling is some(highest) and not year.outranks(highest)
 }
 

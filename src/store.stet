@@ -62,6 +62,12 @@ pub fn lock(folder: Path) -> io.Lock {
 // This needs no lock. The settings are read last, so they cover all the batches that were found,
 // even if another process extends the run meanwhile.
 pub fn read(folder: Path) -> Contents {
+  claim if succeeds {
+    every batch in result.batches {
+      any io.read(_, _) returned file { decode<Batch>(file) == batch }
+    }
+  }
+
   var batches = List<Batch>()
   for name in io.list_names(folder) {
     if not name.ends_with(batch_suffix) { continue }
@@ -79,10 +85,18 @@ pub fn read(folder: Path) -> Contents {
 }
 
 pub fn save_settings(folder: Path, settings: Settings) {
+  claim if succeeds { io.save returned _ }
+  claim before io.save(_, file, durable) {
+    durable and decode<Settings>(file) is some(loaded) and identical(loaded, settings)
+  }
+
   io.save("{folder}/{settings_name}", with_checksum(bytes.encode(settings)))
 }
 
 pub fn save_batch(folder: Path, batch: Batch) {
+  claim if succeeds { io.save returned _ }
+  claim before io.save(_, file, durable) { durable and decode<Batch>(file) == batch }
+
   io.save("{folder}/{batch_name(batch)}", with_checksum(bytes.encode(batch)))
 }
 

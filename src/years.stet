@@ -11,7 +11,11 @@ pub type Count = Int where 1 <= it <= 1_000_000_000_000
 // The years from `start` up to, but not including, `end`.
 pub data Span { start: Index, end: Index } where start < end
 
-pub fn Span.size(self) -> Count { @end - @start }
+pub fn Span.size(self) -> Count {
+  claim @start + result == @end
+
+  @end - @start
+}
 
 // People count years from 1.
 pub fn year_number(index: Index) -> Int { index + 1 }
