@@ -33,6 +33,49 @@ test "the example's years and version stay the same" {
   expect model_version(alpine) == "ed6bd3c2dcfb6f704354d93c1db58570102f530e63982db067b3437a09c8336c"
 }
 
+// A change to these has to raise `revision`, or old and new years would be combined. They take the
+// paths that the example's first years don't: other seeds, far years and a count drawn in parts.
+test "other models' years stay the same" {
+  line = Line {
+    name: "A",
+    claims_per_year: 1234.5,
+    severity: fixed(0),
+    deductible: 900,
+    limit: 5000,
+  }
+
+  (severity, seed, start, expected) = each(
+    (fixed(1000), 0, 0, [120200, 120600]),
+    (
+      :lognormal(model.Lognormal { median: 1000.0, sigma: 1.5 }),
+      -7,
+      5_000_000_000,
+      [1384471, 1470974],
+    ),
+    (
+      Severity.pareto(model.Pareto { minimum: 500.0, alpha: 0.9 }),
+      Int.max_value(),
+      999_999_999_998,
+      [1431262, 1396121],
+    ),
+  )
+  pinned = Model { name: "Test", currency: "CHF", lines: [Line { ..line, severity }] }
+  expect losses(pinned, seed, Span { start, end: start + 2 }) == expected
+}
+
+// Such a run would look longer than it is, or a second seed would seem to confirm the first.
+test "no year is repeated by another seed, or later in the run" {
+  wide = one_line(30.0, :lognormal(model.Lognormal { median: 1e14, sigma: 1.0 }))
+  var seen = Set<Loss>()
+  for seed in [1, 2, 3, 0, -1, 1 + (1 << 32), Int.min_value(), Int.max_value()] {
+    for start in [0, 1 << 16, 1 << 31, 1 << 32, 1 << 39] {
+      seen.extend(losses(wide, seed, Span { start, end: start + 20 }))
+    }
+  }
+
+  expect seen.size == 8 * 5 * 20
+}
+
 test "the number of claims has a Poisson distribution" {
   counts = losses(one_line(2.0, fixed(1)), 1, Span { start: 0, end: sample_size })
   for (claims, probability) in [(0, 0.135335), (1, 0.270671), (3, 0.180447), (6, 0.012030)] {
