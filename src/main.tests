@@ -180,6 +180,40 @@ test "a report's whole text" with scenarios {
   })
 }
 
+test "with no options, a report has the usual tails and the ten worst years" with scenarios {
+  with_tool(() => {
+    _ = succeed("run r --model model.json --years 1000")
+    expect succeed("report r").stdout
+      == succeed("report r --tail 1% --tail 0.5% --tail 0.1% --top 10").stdout
+  })
+}
+
+test "a report names the run's own model, seed and currency" with scenarios {
+  with_tool(() => {
+    write_file("lumpy.json", lumpy)
+    _ = succeed("run r --model lumpy.json --years 50 --seed=-3")
+    version = sampler.model_version(model.parse(lumpy)).first_bytes(12)
+    total = sampler.losses(model.parse(lumpy), -3, Span { start: 0, end: 50 }).sum()
+    expect succeed("report r").stdout.lines()[..2] == [
+      "Lumpy, version {version}, seed -3",
+      "50 years, with a mean loss of EUR {(total / 50).with_commas()}",
+    ]
+  })
+}
+
+test "a batch that's missing shows in the status, and only its years are made again"
+    with scenarios {
+  with_tool(() => {
+    _ = succeed(start)
+    remove_file(second_batch)
+    expect succeed("status r").stdout
+      == heading + "60 of 100 years committed in 2 batches, with 4 kept\n"
+    expect succeed("run r --batch-years 25").stderr == "simulated 2 of 4 batches\n"
+    expect rows(succeed("report r --tail 100 --top 100").stdout)
+      == expected_rows(example, 1, 100, 100)
+  })
+}
+
 test "a replay is committed, and other batches aren't touched" with scenarios {
   with_tool(() => {
     _ = succeed(start)
@@ -277,6 +311,22 @@ test "two commands at once act as if one ran after the other" with scenarios {
   with_tool(() => {
     _ = succeed(start)
     check_concurrent(first.arguments, second.arguments, busy: ["another process"])
+  })
+}
+
+test "the status can be read at any moment of an extension" with scenarios {
+  with_tool(() => {
+    _ = succeed(start)
+    status = simulate(only: [], () => {
+      writer = start_command("run r --years 150 --batch-years 25")
+      outcome = succeed("status r")
+      expect writer.wait_for_exit(1m) == 0
+      outcome.stdout
+    })
+
+    expect ["100 of 100", "100 of 150", "125 of 150", "150 of 150"].any(
+      years => status.starts_with("{heading}{years} years")
+    )
   })
 }
 

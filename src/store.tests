@@ -31,6 +31,13 @@ test "a run reads back, and a batch that's saved twice is there once" {
   expect read("r") == Contents { settings: settings(), batches: [batch(0), batch(3)] }
 }
 
+test "batches read back in order, up to the last year that a run can have" {
+  io.make_folders("r")
+  starts: List<Index> = [0, 8, 98, 999_999_998, 2_000_000_000, 1 << 32, 999_999_999_997]
+  for start in reverse starts { save_batch("r", batch(start)) }
+  expect read("r").batches == starts.map(start => batch(start))
+}
+
 test "a flipped bit or a cut anywhere in a file is noticed" {
   save_run()
   name = each("0000000000001.batch", settings_name)
