@@ -3,6 +3,7 @@ import server/scenarios {
   CommandResult, check_concurrent, power_loss, read_file_bytes, remove_file, run_command,
   start_command, write_file,
 }
+import sim
 import ./plain
 import ./sampler
 import ./years { Span }
@@ -315,16 +316,18 @@ test "two commands at once act as if one ran after the other" with scenarios {
 }
 
 test "the status can be read at any moment of an extension" with scenarios {
+  operation = each(1..=40)
   with_tool(() => {
     _ = succeed(start)
-    status = simulate(only: [], () => {
-      writer = start_command("run r --years 150 --batch-years 25")
-      outcome = succeed("status r")
-      expect writer.wait_for_exit(1m) == 0
-      outcome.stdout
-    })
+    (status, extension) = sim.pause_at_file_operation(
+      operation,
+      1m,
+      () => succeed("status r").stdout,
+      _ => succeed("run r --years 150"),
+    )
 
-    expect ["100 of 100", "100 of 150", "125 of 150", "150 of 150"].any(
+    if operation == 40 { expect extension is none }  // So no operation was left out.
+    expect ["100 of 100", "100 of 150", "150 of 150"].any(
       years => status.starts_with("{heading}{years} years")
     )
   })
