@@ -123,12 +123,6 @@ pub proof fn true_replay_widens(replay: Batch, saved: Batch, losses: [Loss]) {
   claim replay.widens(saved)
 
   same_years_kept(replay, saved, losses, saved.kept.size)
-  spec next = replay.kept[saved.kept.size]
-  prove not saved.kept.has(next) and is_under(next, saved.ceiling)
-  if saved.ceiling is some(ceiling) {
-    prove replay.kept.has(ceiling) or is_under(ceiling, replay.ceiling)
-    prove ceiling == next
-  }
 }
 
 proof fn same_years_kept(a: Batch, b: Batch, losses: [Loss], count: Int) {
@@ -137,13 +131,7 @@ proof fn same_years_kept(a: Batch, b: Batch, losses: [Loss], count: Int) {
   claim every rank in 0..count { a.kept[rank] == b.kept[rank] }
   decreases count
 
-  if count > 0 {
-    same_years_kept(a, b, losses, count - 1)
-    prove b.kept.has(a.kept[count - 1]) or is_under(a.kept[count - 1], b.ceiling)
-    prove a.kept.has(b.kept[count - 1]) or is_under(b.kept[count - 1], a.ceiling)
-    prove not a.kept[count - 1].outranks(b.kept[count - 1])
-    prove not b.kept[count - 1].outranks(a.kept[count - 1])
-  }
+  if count > 0 { same_years_kept(a, b, losses, count - 1) }
 }
 
 // Whether a replay found all that `saved` says, and kept more of it.

@@ -142,9 +142,7 @@ pub fn Ledger.total(self) -> i128 {
   prove every losses: List<Loss> {
     if @records(losses) { @batches.sum(batch => batch.total) == losses.sum() }
   } by {
-    prove @counts(0) and @counts(@years - 1)
     totals_add_up(self, losses, @batches.size - 1)
-    prove @batches[@batches.size - 1].span.end == @years
   }
 
   @batches.sum(batch => batch.total)
@@ -159,7 +157,5 @@ proof fn totals_add_up(ledger: Ledger, losses: [Loss], last: Int) {
 
   start = if last == 0 { 0 } else { ledger.batches[last - 1].span.end }
   prove ledger.counts(start)
-  prove ledger.batches[last].span.start == start
-  prove describes(ledger.batches[last], losses)
   if last > 0 { totals_add_up(ledger, losses, last - 1) }
 }

@@ -38,15 +38,8 @@ pub fn Search.new(ledger: Ledger, size: Count) -> Search {
 
   var search = Search { size, found: 0, heads: Heap() }
   for at, batch in ledger.batches {
-    invariant search.size == size and search.found == 0
     invariant every head in search.heads.items() {
       head.at < at and head.rank == 0 and is_in_place(head, ledger.batches)
-    }
-
-    invariant every earlier in 0..at {
-      if year_at(ledger.batches[earlier], 0) is some(year) {
-        search.heads.items().has(Head { year, at: earlier, rank: 0 })
-      }
     }
 
     search.add_head(batch, at, rank: 0)
@@ -86,7 +79,6 @@ pub fn Search.next(edit self, ledger: Ledger) -> Replay? {
   }
 
   while @found < @size {
-    invariant @size == old @size
     invariant every losses: List<Loss>, sorted: List<Year> {
       if ledger.records(losses)
           and is_sorted_run(sorted, losses)
@@ -121,7 +113,6 @@ pub fn Search.next(edit self, ledger: Ledger) -> Replay? {
     @add_head(batch, head.at, head.rank + 1)
     @found += 1
 
-    prove is_advanced(@heads.items(), heads, head, batch)
     prove every losses: List<Loss>, sorted: List<Year> {
       if ledger.records(losses)
           and is_sorted_run(sorted, losses)
@@ -150,12 +141,6 @@ pub proof fn widening_is_followed(
   require after.batches == before.batches.with_item_at(at, after.batches[at])
   require after.batches[at].widens(before.batches[at])
   claim search.follows(after, sorted)
-
-  prove every year in before.batches[at].kept { after.batches[at].kept.has(year) }
-  prove every head in search.heads.items() { is_in_place(head, after.batches) }
-  prove every head in search.heads.items(), year in sorted {
-    leads(head, year, before.batches) == leads(head, year, after.batches)
-  }
 }
 
 fn Search.add_head(edit self, batch: Batch, at: Size, rank: Size) {

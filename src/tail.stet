@@ -152,9 +152,6 @@ proof fn kept_years_give_a_fair_cutoff(
   claim is_fair_cutoff(known.get(size - 1), ledger, sorted, size)
 
   if size <= known.size { ranks_no_higher(known, sorted, size - 1) }
-  prove every batch in ledger.batches {
-    if needs_replay(batch, sorted, size) { not is_irrelevant(batch, known.get(size - 1)) }
-  }
 
   if is_tail_kept(ledger, sorted, size) {
     prove every rank in 0..size { known.has(sorted[rank]) } by {

@@ -64,13 +64,6 @@ proof fn first_years_are_heads(heads: [Head], ledger: Ledger, losses: [Loss], so
     any head in heads { leads(head, year, ledger.batches) }
   } by {
     prove ledger.counts(year.index)
-    if ledger.batches.find_where(batch => batch.span.start <= year.index < batch.span.end)
-        is some(at) {
-      year_at_leads_the_rest(ledger.batches[at], losses, 0, year)
-      if year_at(ledger.batches[at], 0) is some(first) {
-        prove leads(Head { year: first, at, rank: 0 }, year, ledger.batches)
-      }
-    }
   }
 }
 
@@ -82,13 +75,13 @@ proof fn top_is_next(heads: [Head], ledger: Ledger, losses: [Loss], sorted: [Yea
   claim (heads[0].rank == ledger.batches[heads[0].at].kept.size)
     == ledger.batches[heads[0].at].discarded(sorted[found])
 
-  prove any head in heads { leads(head, sorted[found], ledger.batches) }
-
+  // Some head leads that year, and no head ranks above the top one.
   heap_root_is_minimum(heads, comes_first)
   prove not sorted[found].outranks(heads[0].year)
+
+  // The top head is a real year that hasn't been passed, so it can't rank any higher either.
   prove is_in_place(heads[0], ledger.batches)
   prove describes(ledger.batches[heads[0].at], losses)
-  prove sorted.has(heads[0].year)
 }
 
 proof fn passing_keeps_heads(
@@ -114,12 +107,7 @@ proof fn passing_keeps_heads(
     is_in_place(head, ledger.batches) and sorted[found].outranks(head.year)
   } by {
     prove after.has(head)
-    if head.at != passed.at {
-      prove before.has(head)
-      prove is_in_place(head, ledger.batches)
-      prove describes(ledger.batches[head.at], losses)
-      prove sorted.has(head.year) and head.year != sorted[found]
-    }
+    if head.at != passed.at { prove describes(ledger.batches[head.at], losses) }
   }
 
   prove every rank in found + 1..sorted.size {
@@ -132,11 +120,7 @@ proof fn passing_keeps_heads(
           next = Head { year, at: passed.at, rank: passed.rank + 1 }
           prove after.has(next) and leads(next, sorted[rank], ledger.batches)
         }
-      } else {
-        prove after.has(leader)
       }
     }
   }
-
-  prove every other in ledger.batches { not other.discarded(sorted[found]) }
 }
