@@ -79,6 +79,11 @@ spec fn files_are_drawn_from(model: Model) -> Bool {
   }
 }
 
+// Whether every batch that has been simulated so far has been saved.
+spec fn is_all_committed(folder: Path) -> Bool {
+  after Run.simulate(_, _, _) returned batch { store.save_batch(folder, batch) returned _ }
+}
+
 // Reads a run as it stands, even while another process works on it.
 pub fn open(folder: Path) -> Run {
   claim if succeeds {
@@ -177,6 +182,10 @@ fn Run.fill(edit self, folder: Path, gap: Span) -> Int {
   claim before Run.simulate(run, span, _) { run.ledger.has_room_for(span) }
   claim Ledger.add never failed
 
+  // Each batch is committed before the next is begun.
+  claim before Run.simulate(_, _, _) { is_all_committed(folder) }
+  claim if succeeds { is_all_committed(folder) }
+
   claim identical(@settings, old @settings)
   claim every index: Int {
     if succeeds {
@@ -193,7 +202,7 @@ fn Run.fill(edit self, folder: Path, gap: Span) -> Int {
   var start = gap.start, simulated = 0
   while start < gap.end {
     invariant identical(@settings, old @settings) and gap.start <= start <= gap.end
-    invariant Ledger.add never failed
+    invariant Ledger.add never failed and is_all_committed(folder)
     invariant every index: Int {
       @ledger.counts(index) == ((old @ledger).counts(index) or gap.start <= index < start)
     }
@@ -289,6 +298,10 @@ fn Run.replay(edit self, folder: Path, size: Count) -> Int {
     }
   }
 
+  // Each replay is committed before the next is begun.
+  claim before Run.simulate(_, _, _) { is_all_committed(folder) }
+  claim if succeeds { is_all_committed(folder) }
+
   // The build that made a run never refuses a replay of it.
   claim every losses: List<Loss>, sorted: List<Year> {
     if (old self).is_true(losses, sorted)
@@ -300,6 +313,7 @@ fn Run.replay(edit self, folder: Path, size: Count) -> Int {
   var search = Search.new(@ledger, size), replayed = Set<Size>()
   while search.next(@ledger) is some(replay) {
     invariant identical(@settings, old @settings) and search.size == size
+    invariant is_all_committed(folder)
     invariant @ledger.batches.size == old @ledger.batches.size
     invariant every at, batch in old @ledger.batches {
       @ledger.batches[at].span == batch.span and batch.kept.is_prefix_of(@ledger.batches[at].kept)

@@ -36,6 +36,13 @@ pub spec fn draws(model: Model, seed: Int, losses: [Loss]) -> Bool {
 pub fn losses(model: Model, seed: Int, span: Span) -> List<Loss> {
   claim if succeeds { result.size == span.size() }
 
+  // No year that fails is passed over, which would leave `draws` false and its claims empty.
+  claim if succeeds {
+    every offset in 0..span.size() {
+      year_loss(model, seed, span.start + offset) returns loss and loss == result[offset]
+    }
+  }
+
   // A year's loss is the same in whatever span it's drawn, and no span fails if its years don't.
   claim every run: List<Loss> {
     if draws(model, seed, run) and span.end <= run.size {
