@@ -63,28 +63,49 @@ Each claim is rounded to a whole currency unit, and all sums from there on are e
 
 ## How sure the figures are
 
-**Proved,** for all inputs:
-- A batch's summary is true: its total and kept years are right, and no discarded year ranks above
-  its ceiling.
-- Given true summaries, any ranked losses, thresholds, sums and averages that are worked out equal
-  those from sorting every simulated year.
-- A batch is saved only after it was checked against the run's other batches. Those never share a
-  year, and all carry the same model version and seed. A run that lacks a year gets no report.
-- Resuming with a model whose version differs, or with another seed, is refused.
+A batch is *true* if its total and its kept years are those that the model and the seed give, and its
+ceiling is the worst year that it discarded.
 
-**Checked on every call:**
-- Before a report is printed, every batch's ceiling must rank below the tail. The choice of replays
-  isn't trusted for that.
+**Proved,** for all inputs:
+- A year's loss depends only on the model, the seed and its number, and not on the batch it's in.
+- Every batch that's saved is true, and a new one keeps as many years as `--keep` says, or all that
+  it has. Its file's bytes decode to that batch.
+- A batch is saved only after the folder was locked and then read, and after it was checked against
+  the run's other batches. Those never share a year, and all carry the same model version and seed.
+- `run` goes by the seed and the sizes that were asked for, and otherwise by those that were saved.
+  Resuming with a model whose version differs, or with another seed, is refused.
+- `run` simulates no committed year again, and succeeds only once it has every year. A run that
+  lacks a year gets no report.
+- Each new batch or replay is saved before the next is begun.
+
+**Proved, if the batches that are read from the folder are true:**
+- A report has the tails and the `--top` that were asked for. Its ranked losses, thresholds, sums,
+  averages and mean equal those from drawing, adding up and sorting every year.
+- A batch is replayed only if it discarded a year that the report needs. After the replays, every
+  ceiling ranks below those years, and the report has its figures.
+- The build that made a run never refuses a replay of it.
+- `plan` lists every batch that a report would replay, and lists none if no replay is needed.
+
+**Where the proofs stop.** They begin at the parsed command line and model, and end at the figures,
+before those are laid out. They take the drawing of a single year as given. They suppose that a file
+still holds what was saved, and that two models with one version (a SHA-256 hash) give the same
+years. They don't say that a command ends, or that it never panics.
+
+**Checked on every call,** in case a file isn't true:
+- Each file that's read must match its checksum. One that was forged along with its checksum can
+  give a wrong report.
 - A replay must give the total, the kept years and the ceiling that were saved.
-- Each file that's read must match its checksum.
+- Before a report is printed, every batch's ceiling must rank below the tail.
 
 **Only tested:**
-- That the replays are enough to get a report, and that only batches which discarded a year of the
-  tail are replayed.
-- That years repeat on any batches and cores, that they follow the model's distributions, and that
-  an edited model gets another version.
-- That files read back, and survive kills, power cuts, failing disks and commands that race.
-- The run's mean, and the printing of the report. Whole reports are compared with a plain sort of
-  up to a million years.
+- That years follow the model's distributions, deductibles and limits, that other seeds give other
+  years, and that the number of cores makes no difference.
+- That an edited model gets another version. The years of a few models are pinned, so that a change
+  to the drawing that leaves the version alone is likely to be seen.
+- That files survive kills, power cuts and failing disks, that the lock is held for as long as a
+  command writes, and that `status` can look meanwhile.
+- That no batch is replayed more than twice for a report.
+- Reading the command line and the model, the defaults, and the printing. Whole reports are compared
+  with a plain sort of up to a million years.
 
 [NOTES.md](NOTES.md) has the open questions and the smaller rules.
