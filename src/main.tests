@@ -224,6 +224,18 @@ test "a replay is committed, and other batches aren't touched" with scenarios {
   })
 }
 
+// About 360 years of each batch tie at the tail's threshold, and the tail needs 10,000 years.
+test "a tail that ends among equal losses doesn't make the run keep its ordinary years"
+    with scenarios {
+  with_tool(() => {
+    write_file("rare.json", lumpy.replace(`"claims_per_year": 1,`, `"claims_per_year": 0.2,`))
+    _ = succeed("run r --model rare.json --years 200000 --batch-years 2000 --keep 2")
+    _ = succeed("report r --tail 5%")
+    kept = succeed("status r").stdout.replace(",", "").words().list().reversed()[1].to_int()
+    expect kept is some(count) and 10_000 <= count < 25_000
+  })
+}
+
 test "a report needs a finished run that's as long as its tail" with scenarios {
   with_tool(() => {
     _ = succeed(start)

@@ -66,3 +66,11 @@ assert ample[3] == "replayed 0 of 5 batches\n"
 
 # The 1% tail has about 1000 years from each batch, so about half of them kept too few.
 assert 200 < int(lean[3].split()[1]) < 300, lean[3]
+
+# With the defaults, the 1% tail ends among the 1.5% of years that tie at the limit. The replays
+# add those to the 120,000 years that were kept, and leave out the 9.85 million with no loss.
+write_model(0.015, limit=1_000_000)
+command("run tied --model model.json --years 10000000")
+assert report("tied")[1][0][:2] == [100_000, 1_000_000]
+status = command("status tied").stdout
+assert int(status.replace(",", "").split()[-2]) < 150_000, status
