@@ -56,6 +56,29 @@ test "exactly the batches that discarded a year of the tail are replayed" (
   expect run_search(edit ledger, losses, size).is_empty()
 }
 
+// Long enough that a batch has far more years than a replay's margin.
+type LongBatchYears = Int where 300 <= it <= 600
+type Permille = Int where 1 <= it <= 1000
+
+test "a replay keeps little more than the batch's years in the tail, or its share of them" (
+  batch_years: LongBatchYears,
+  keep: Keep,
+  seed: Int,
+  permille: Permille,
+) {
+  losses = draw_losses(each(Shape.all), 4000, seed)
+  size = 4 * permille
+  worst = copy plain.ranked(losses)[..size]
+  var ledger = ledger_of(losses, batch_years, keep)
+  replayed = run_search(edit ledger, losses, size)
+  expect replayed.all(at => replayed.count(other => other == at) <= 2)
+  for at, batch in ledger.batches {
+    in_tail = worst.count(year => year.index / batch_years == at)
+    share = size * batch.span.size() / losses.size
+    expect batch.kept.size <= max(in_tail, share + share / 4) + 32
+  }
+}
+
 test "a replay of an ordinary batch happens once, and keeps few years" {
   losses = draw_losses(:spread, 20_000, 1)
   var ledger = ledger_of(losses, 2000, 0)
