@@ -20,6 +20,7 @@
 4. Batches from different model versions, or different seeds, are never combined.
 5. The same model and seed always give me the same years, however the work was split up.
 6. I don't wait for the replay of a batch that has nothing to add to my tail.
+7. A replay keeps little more than my tail needs, even when many years have the same loss.
 
 ## Other rules that a user would notice
 
@@ -32,8 +33,9 @@
 - `--years` can be lowered, but not below the last committed year.
 - `report` and `plan` refuse an unfinished run, and a tail that's longer than the run. A `--top`
   that's longer lists every year.
-- A replay keeps the batch's expected share of the tail, plus a quarter and 32 more years. If ties
-  use that up, the batch is replayed a second and last time.
+- A replay keeps the batch's expected share of the tail, plus a quarter and 32 more years. If more
+  of its years are sure to be in the tail, as happens with ties, it keeps those and up to 32 more. A
+  batch may be replayed twice for a report, and more often only by a freak of chance.
 - If a year's loss would pass 2^63 - 1, the run stops and names that year. Nothing is capped.
 - A damaged, renamed or foreign batch file stops every command until it's removed. Files in the
   folder that aren't `run.settings` or `*.batch` are ignored.

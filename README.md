@@ -104,7 +104,8 @@ years. They don't say that a command ends, or that it never panics.
   to the drawing that leaves the version alone is likely to be seen.
 - That files survive kills, power cuts and failing disks, that the lock is held for as long as a
   command writes, and that `status` can look meanwhile.
-- That no batch is replayed more than twice for a report.
+- That a replay keeps little more than the tail needs, and that two replays of a batch are enough
+  for a report.
 - Reading the command line and the model, the defaults, and the printing. Whole reports are compared
   with a plain sort of up to a million years.
 

@@ -6,11 +6,12 @@ part proofs/replays
 
 import ./batches { Batch, describes }
 import ./ledger { Ledger }
+import ./quotas { Quota, spare_years }
 import ./tail { is_sorted_run, is_tail_kept, needs_replay }
 import ./years { Count, Index, Loss, Year }
 
-// `at` is a position in the ledger, and `keep` is how many years the replay should keep.
-pub data Replay { at: Size, keep: Index }
+// `at` is a position in the ledger.
+pub data Replay { at: Size, quota: Quota }
 
 // The worst year of a batch that the merge hasn't passed yet, and its rank in that batch, from 0.
 type Head { year: Year, at: Size, rank: Size }
@@ -71,7 +72,7 @@ pub fn Search.next(edit self, ledger: Ledger) -> Replay? {
         and if result is some(replay) {
           replay.at < ledger.batches.size
             and needs_replay(ledger.batches[replay.at], sorted, @size)
-            and replay.keep > ledger.batches[replay.at].kept.size
+            and replay.quota.least > ledger.batches[replay.at].kept.size
         } else {
           is_tail_kept(ledger, sorted, @size)
         }
@@ -106,7 +107,8 @@ pub fn Search.next(edit self, ledger: Ledger) -> Replay? {
     head = copy (@heads.peek() else panic("a finished run has at least `size` years"))
     batch = ledger.batches[head.at]
     if head.rank == batch.kept.size {
-      return Replay { at: head.at, keep: @years_to_keep(batch, ledger.years) }
+      rival = @runner_up()
+      return Replay { at: head.at, quota: @quota(batch, ledger.years, rival) }
     }
 
     @heads.pop(comes_first)
@@ -156,14 +158,25 @@ fn Search.add_head(edit self, batch: Batch, at: Size, rank: Size) {
   @heads.push(Head { year, at, rank }, comes_first)
 }
 
+// Returns the year of the head that comes after the top one.
+fn Search.runner_up(edit self) -> Year? {
+  claim @size == old @size and @found == old @found
+  claim is_permutation(@heads.items(), old @heads.items())
+
+  top = try @heads.pop(comes_first)
+  year = @heads.peek()?.year
+  @heads.push(top, comes_first)
+  year
+}
+
 // A replay keeps the batch's fair share of the tail, with a margin that chance hardly ever uses up.
-// Ties can, as when the tail reaches years with no loss and the earliest batch has them all. Then
-// it keeps all that the tail could still need, so no batch is replayed more than twice.
-fn Search.years_to_keep(self, batch: Batch, run_years: Count) -> Index {
-  claim if @found < @size and batch.kept.size < batch.span.size() { result > batch.kept.size }
+// Ties can, since the earliest batches then have more than their share. So it also keeps the years
+// that outrank `rival`, the first of the other heads, since they come next in the run's ranking.
+fn Search.quota(self, batch: Batch, run_years: Count, rival: Year?) -> Quota {
+  claim if @found < @size and batch.kept.size < batch.span.size() { result.least > batch.kept.size }
 
   share = Int(i128(@size) * batch.span.size() / run_years)
-  usual = share + share / 4 + 32
-  wanted = if batch.kept.size < usual { usual } else { batch.kept.size + @size - @found }
-  min(wanted, batch.span.size())
+  least = max(share + share / 4 + spare_years, batch.kept.size + 1)
+  most = max(least, batch.kept.size + @size - @found)
+  Quota { least: min(least, batch.span.size()), most: min(most, batch.span.size()), rival }
 }

@@ -25,7 +25,8 @@ fn run_search(edit ledger: Ledger, losses: [Loss], size: Count) -> List<Size> {
   var search = Search.new(ledger, size), replayed = List<Size>()
   while search.next(ledger) is some(replay) {
     span = ledger.batches[replay.at].span
-    ledger.widen(replay.at, summarize(origin, span, losses[span.start..span.end], replay.keep))
+    drawn = losses[span.start..span.end]
+    ledger.widen(replay.at, summarize(origin, span, drawn, replay.quota.size(span, drawn)))
     replayed.push(replay.at)
   }
 
@@ -89,5 +90,5 @@ test "a replay of an ordinary batch happens once, and keeps few years" {
 test "when every year ties, only the first batch is replayed" {
   losses = draw_losses(:all_equal, 5000, 1)
   var ledger = ledger_of(losses, 500, 3)
-  expect run_search(edit ledger, losses, 400) == [0, 0]
+  expect run_search(edit ledger, losses, 400) == [0]
 }

@@ -5,6 +5,7 @@ import ./batches { Batch, Origin, describes, summarize, true_replay_widens }
 import ./figures { Figures, Query, are_exact }
 import ./ledger { Ledger, Refusal }
 import ./model { Model }
+import ./quotas { Quota }
 import ./replays { Search, widening_is_followed }
 import ./sampler { draws }
 import ./settings { Request }
@@ -182,6 +183,11 @@ fn Run.fill(edit self, folder: Path, gap: Span) -> Int {
   claim before Run.simulate(run, span, _) { run.ledger.has_room_for(span) }
   claim Ledger.add never failed
 
+  // A new batch keeps as many years as the settings say, or all that it has.
+  claim before store.save_batch(_, batch) {
+    batch.kept.size == min((old @settings).keep, batch.span.size())
+  }
+
   // Each batch is committed before the next is begun.
   claim before Run.simulate(_, _, _) { is_all_committed(folder) }
   claim if succeeds { is_all_committed(folder) }
@@ -212,7 +218,7 @@ fn Run.fill(edit self, folder: Path, gap: Span) -> Int {
     }
 
     span = Span { start, end: min(start + @settings.batch_years, gap.end) }
-    batch = @simulate(span, @settings.keep)
+    batch = @simulate(span, Quota.exactly(@settings.keep))
     @ledger.add(batch) catch why { fail Problem.refused(store.batch_name(batch), why) }
     as_cleanup(() => store.save_batch(folder, batch))
     start = span.end
@@ -327,7 +333,7 @@ fn Run.replay(edit self, folder: Path, size: Count) -> Int {
 
     spec before = @ledger
     saved = @ledger.batches[replay.at]
-    batch = @simulate(saved.span, replay.keep)
+    batch = @simulate(saved.span, replay.quota)
     prove every losses: List<Loss>, sorted: List<Year> {
       if (old self).is_true(losses, sorted) and batch.origin == saved.origin { batch.widens(saved) }
     } by {
@@ -392,10 +398,10 @@ fn Run.query(self, question: Question) -> Query {
 
 // The batch is marked with the version that this build gives the model, and not with the saved one,
 // so that the ledger refuses it if they differ.
-fn Run.simulate(self, span: Span, keep: Index) -> Batch {
+fn Run.simulate(self, span: Span, quota: Quota) -> Batch {
   claim if succeeds {
     result.span == span
-      and result.kept.size == min(keep, span.size())
+      and min(quota.least, span.size()) <= result.kept.size <= quota.most
       and result.origin.seed == @settings.origin.seed
       and result.origin.model_version == sampler.model_version(@settings.model)
   }
@@ -409,5 +415,6 @@ fn Run.simulate(self, span: Span, keep: Index) -> Batch {
   model = @settings.model
   seed = @settings.origin.seed
   origin = Origin { model_version: sampler.model_version(model), seed }
-  summarize(origin, span, sampler.losses(model, seed, span), keep)
+  losses = sampler.losses(model, seed, span)
+  summarize(origin, span, losses, quota.size(span, losses))
 }
