@@ -88,3 +88,23 @@ report = finish(["report", "rough", *TAIL])
 assert report.stderr == f"replayed {200 - replayed} of 200 batches\n", report.stderr
 assert report.stdout == expected
 assert len(os.listdir("rough")) == 201, "a killed process's file wasn't removed"
+
+# A link such as `latest` may be pointed at another run while the first is still being written.
+os.mkdir("moved")
+os.symlink("moved", "latest")
+writer = start([*run("latest"), "--seed", "2"])
+try:
+    while not glob.glob("moved/*.batch"):
+        assert writer.poll() is None, writer.communicate()
+        time.sleep(0.001)
+    writer.send_signal(signal.SIGSTOP)
+    os.remove("latest")
+    os.symlink("rough", "latest")
+    writer.send_signal(signal.SIGCONT)
+    assert writer.wait() == 0
+finally:
+    writer.kill()
+    writer.communicate()
+
+assert "3,000,000 of 3,000,000 years" in finish(["status", "moved"]).stdout
+assert finish(["report", "rough", *TAIL]).stdout == expected
