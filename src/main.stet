@@ -46,6 +46,15 @@ claim never uses files except [
   store.save_settings,
 ]
 
+// Every file is saved through an open folder, since a path may come to name another run's.
+claim never uses files except [
+  files.read,
+  io.make_folders,
+  io.Folder.open_to_edit,
+  io.Folder.save,
+  store.lock,
+]
+
 // Simulates years of insurance losses, and reports the worst of them exactly.
 type Command =
   | run(folder: cli.File, RunOptions)  // start, resume or extend the run in a folder

@@ -1,6 +1,6 @@
 // These tests run the real main on a simulated machine.
 import server/scenarios {
-  CommandResult, check_concurrent, power_loss, read_file_bytes, remove_file, run_command,
+  CommandResult, check_concurrent, main_host, power_loss, read_file_bytes, remove_file, run_command,
   start_command, write_file,
 }
 import sim
@@ -342,6 +342,39 @@ test "the status can be read at any moment of an extension" with scenarios {
     expect ["100 of 100", "100 of 150", "150 of 150"].any(
       years => status.starts_with("{heading}{years} years")
     )
+  })
+}
+
+fn rename(from: Path, to: Path) {
+  main_host().edit_disk(disk => {
+    with Fs = edit disk { expect Fs.rename(:path(from), :path(to)) is :done }
+  })
+}
+
+test "a command stays in one folder, whenever another run takes that folder's name" with scenarios {
+  (command, operation) = (each("run r --years 150", wide_report), each(1..=80))
+  with_tool(() => {
+    // The other run has nothing to add or replay, so it's the same even if the command goes there.
+    _ = succeed(start)
+    other = succeed("run next --model edited.json --years 150").stdout
+    (outcome, moved) = sim.pause_at_file_operation(
+      operation,
+      1m,
+      () => succeed(command),
+      _ => {
+        rename("r", "old")
+        rename("next", "r")
+      },
+    )
+
+    if operation == 80 { expect moved is none }  // So no operation was left out.
+    if moved is none { return }
+    expect succeed("status r").stdout == other
+
+    // All that the command did is in the folder that it answered for.
+    folder = if outcome.stdout.starts_with(heading) { "old" } else { "r" }
+    again = succeed(command.replace(" r ", " {folder} "))
+    expect again.stdout == outcome.stdout and again.stderr.contains(" 0 of ")
   })
 }
 
