@@ -21,6 +21,8 @@
 5. The same model and seed always give me the same years, however the work was split up.
 6. I don't wait for the replay of a batch that has nothing to add to my tail.
 7. A replay keeps little more than my tail needs, even when many years have the same loss.
+8. A command never writes in another run's folder, even if mine is renamed or a link to it is
+   pointed elsewhere meanwhile. It carries on in the folder that it opened.
 
 ## Other rules that a user would notice
 
@@ -38,6 +40,7 @@
   batch may be replayed twice for a report, and more often only by a freak of chance.
 - If a year's loss would pass 2^63 - 1, the run stops and names that year. Nothing is capped.
 - A damaged, renamed or foreign batch file stops every command until it's removed. Files in the
-  folder that aren't `run.settings` or `*.batch` are ignored.
+  folder that aren't `run.settings` or `*.batch` are ignored. The folder may be reached through a
+  link, but those files can't be links.
 - The limits are 10^12 years in a run, 10^8 in a batch, 10^9 claims a year in a line, 10^15 for an
   amount in a model, and ten decimal places in a percentage.

@@ -70,8 +70,9 @@ ceiling is the worst year that it discarded.
 - A year's loss depends only on the model, the seed and its number, and not on the batch it's in.
 - Every batch that's saved is true, and a new one keeps as many years as `--keep` says, or all that
   it has. Its file's bytes decode to that batch.
-- A batch is saved only after the folder was locked and then read, and after it was checked against
-  the run's other batches. Those never share a year, and all carry the same model version and seed.
+- A batch is saved only in the folder that was locked and then read, and only after it was checked
+  against the run's other batches. Those never share a year, and all carry the same model version
+  and seed.
 - `run` goes by the seed and the sizes that were asked for, and otherwise by those that were saved.
   Resuming with a model whose version differs, or with another seed, is refused.
 - `run` simulates no committed year again, and succeeds only once it has every year. A run that

@@ -26,8 +26,12 @@ claim before store.save_batch(_, saved) {
   }
 }
 
-claim before store.save_batch(folder, _) { store.lock(folder) returned _ }
-claim before store.save_settings(folder, _) { store.lock(folder) returned _ }
+claim before store.save_batch(folder, _) { is_locked(folder) }
+claim before store.save_settings(folder, _) { is_locked(folder) }
+
+spec fn is_locked(folder: io.Folder) -> Bool {
+  any store.lock(_) returned locked { locked.0 == folder }
+}
 
 // What a writer goes by was read after it took the lock.
 claim before store.save_batch(folder, _) {
@@ -47,13 +51,7 @@ claim never uses files except [
 ]
 
 // Every file is saved through an open folder, since a path may come to name another run's.
-claim never uses files except [
-  files.read,
-  io.make_folders,
-  io.Folder.open_to_edit,
-  io.Folder.save,
-  store.lock,
-]
+claim never uses files except [files.read, io.make_folders, io.Folder.save, store.lock]
 
 // Simulates years of insurance losses, and reports the worst of them exactly.
 type Command =
@@ -136,7 +134,7 @@ fn report(folder: Path, question: Question) -> Text {
 }
 
 fn plan(folder: Path, question: Question) -> Text {
-  saved = runs.open(folder)
+  saved = runs.open(io.Folder.open_to_read(folder))
   display.plan(saved, saved.batches_in_doubt(question))
 }
 
@@ -154,7 +152,7 @@ fn perform(command: Command) {
     :run(folder, options) => run(folder.path(), options)
     :report(folder, options) => report(folder.path(), options.question())
     :plan(folder, options) => plan(folder.path(), options.question())
-    :status(folder) => display.status(runs.open(folder.path()))
+    :status(folder) => display.status(runs.open(io.Folder.open_to_read(folder.path())))
   }
 
   io.with_stdout(print => print(output))

@@ -81,12 +81,16 @@ spec fn files_are_drawn_from(model: Model) -> Bool {
 }
 
 // Whether every batch that has been simulated so far has been saved.
-spec fn is_all_committed(folder: Path) -> Bool {
+spec fn is_all_committed(folder: io.Folder) -> Bool {
   after Run.simulate(_, _, _) returned batch { store.save_batch(folder, batch) returned _ }
 }
 
+spec fn is_locked_at(folder: io.Folder, path: Path) -> Bool {
+  any store.lock(named) returned locked { named == path and locked.0 == folder }
+}
+
 // Reads a run as it stands, even while another process works on it.
-pub fn open(folder: Path) -> Run {
+pub fn open(folder: io.Folder) -> Run {
   claim if succeeds {
     any store.read(from) returned contents {
       from == folder and contents.settings is some(saved) and identical(saved, result.settings)
@@ -118,7 +122,7 @@ fn Run.new(take settings: Settings, take batches: List<Batch>) -> Run {
 }
 
 // Starts, resumes or extends the run in a folder. Returns it, and how many batches it simulated.
-pub fn advance(folder: Path, request: Request) -> (Run, Int) {
+pub fn advance(path: Path, request: Request) -> (Run, Int) {
   // Each year of the run is in the ledger, with the loss that the model gives it.
   claim if succeeds { result.0.ledger.is_finished() }
   claim every losses: List<Loss> {
@@ -130,21 +134,22 @@ pub fn advance(folder: Path, request: Request) -> (Run, Int) {
   // The settings come from the request and this folder, and are on the disk before any new batch
   // is.
   claim if succeeds {
-    any store.read(from) returned contents {
-      from == folder and identical(result.0.settings, settings.decide(contents.settings, request))
+    any store.read(folder) returned contents {
+      is_locked_at(folder, path)
+        and identical(result.0.settings, settings.decide(contents.settings, request))
     }
   }
 
-  claim before Run.fill(run, _, _) {
+  claim before Run.fill(run, folder, _) {
     store.save_settings(folder, run.settings) returned _
       or any store.read(_) returned contents { contents.settings == run.settings }
   }
 
   // A mistyped name shouldn't leave an empty folder behind.
-  if not io.exists(folder) { _ = settings.decide(none, request) }
-  io.make_folders(folder)
+  if not io.exists(path) { _ = settings.decide(none, request) }
+  io.make_folders(path)
 
-  _lock = store.lock(folder)
+  (folder, _lock) = store.lock(path)
   Contents { settings: saved, batches } = take store.read(folder)
   decided = settings.decide(saved, request)
   if batches.last() is some(last) and last.span.end > decided.years {
@@ -176,7 +181,7 @@ pub fn advance(folder: Path, request: Request) -> (Run, Int) {
 }
 
 // Simulates and commits the years of a gap. Returns how many batches that took.
-fn Run.fill(edit self, folder: Path, gap: Span) -> Int {
+fn Run.fill(edit self, folder: io.Folder, gap: Span) -> Int {
   // No committed year is simulated again, and no batch that's simulated is refused.
   proved require @ledger.has_room_for(gap)
   proved require @ledger.origin.model_version == sampler.model_version(@settings.model)
@@ -230,7 +235,7 @@ fn Run.fill(edit self, folder: Path, gap: Span) -> Int {
 
 // Answers a question about a finished run. Each replay that this takes is committed as it's made,
 // so it isn't needed again, even after a kill.
-pub fn report(folder: Path, question: Question) -> Report {
+pub fn report(path: Path, question: Question) -> Report {
   // The figures are the ones asked for, and are those that drawing and sorting every year would
   // give.
   claim every losses: List<Loss>, sorted: List<Year> {
@@ -247,8 +252,8 @@ pub fn report(folder: Path, question: Question) -> Report {
 
   // The model, the seed and the length are those of the run in this folder.
   claim if succeeds {
-    any open(from) returned saved {
-      from == folder and identical(saved.settings, result.run.settings)
+    any open(folder) returned saved {
+      is_locked_at(folder, path) and identical(saved.settings, result.run.settings)
     }
   }
 
@@ -272,7 +277,7 @@ pub fn report(folder: Path, question: Question) -> Report {
     }
   }
 
-  _lock = store.lock(folder)
+  (folder, _lock) = store.lock(path)
   var run = open(folder)
   query = run.query(question)
 
@@ -282,7 +287,7 @@ pub fn report(folder: Path, question: Question) -> Report {
 }
 
 // Replays and commits batches until the `size` worst years are kept. Returns how many it replayed.
-fn Run.replay(edit self, folder: Path, size: Count) -> Int {
+fn Run.replay(edit self, folder: io.Folder, size: Count) -> Int {
   require size <= @ledger.years
   claim identical(@settings, old @settings)
 

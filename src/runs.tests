@@ -1,3 +1,4 @@
+import file_details
 import system { FakeDisk }
 import ./model
 
@@ -5,6 +6,8 @@ const example: [u8] = embed "../examples/alpine.json"
 const whole_run = Question { top: 30, tails: [] }
 
 with Fs, Disk, FileInfo, FileControl = FakeDisk.new()
+
+fn folder() -> io.Folder { io.Folder.open_to_edit("r") }
 
 // A run of one batch, which has kept 2 of its 30 years.
 fn small_run() -> Run {
@@ -14,23 +17,31 @@ fn small_run() -> Run {
 test "a replay that disagrees with its saved batch stops the report, and isn't saved" {
   batch = small_run().ledger.batches[0]
   altered = Batch { ..batch, total: batch.total + 1 }
-  store.save_batch("r", altered)
+  store.save_batch(folder(), altered)
   expect report("r", whole_run) fails Problem.replay_refused(_, :not_repeated)
-  expect store.read("r").batches == [altered]
+  expect store.read(folder()).batches == [altered]
 }
 
 test "a build that draws differently can report what was kept, but can't replay" {
   run = small_run()
   origin = Origin { ..run.settings.origin, model_version: "from an older build" }
-  store.save_settings("r", Settings { ..run.settings, origin })
-  store.save_batch("r", Batch { ..run.ledger.batches[0], origin })
+  store.save_settings(folder(), Settings { ..run.settings, origin })
+  store.save_batch(folder(), Batch { ..run.ledger.batches[0], origin })
   expect report("r", Question { top: 2, tails: [] }).figures.ranked == run.ledger.batches[0].kept
   expect report("r", whole_run) fails Problem.replay_refused(_, :other_version)
 }
 
 test "a run that was made too long can be cut back to what's committed" {
-  store.save_settings("r", Settings { ..small_run().settings, years: 1_000_000 })
+  run = small_run()
+  store.save_settings(folder(), Settings { ..run.settings, years: 1_000_000 })
   expect report("r", whole_run) fails Problem.unfinished(30, 1_000_000)
   expect advance("r", Request { years: 30 }).1 == 0
   expect report("r", whole_run).figures.ranked.size == 30
+}
+
+test "a folder that can't be written still gives a report that needs no replay" {
+  kept = small_run().ledger.batches[0].kept
+  file_details.chmod("r", 0o555)
+  expect report("r", Question { top: 2, tails: [] }).figures.ranked == kept
+  expect report("r", whole_run) fails io.Error { reason: :denied, .. }
 }

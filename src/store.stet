@@ -1,5 +1,6 @@
 // A run's folder, which has a file for its settings and one for each batch. A file is only ever
 // replaced whole, so a kill or a power cut leaves a batch either committed or not there at all.
+// A command opens the folder once, and stays in it even if its path comes to name another.
 import bytes { Bytes }
 import crc
 import file_changes
@@ -47,36 +48,39 @@ pub fn batch_name(batch: Batch) -> Text {
   "{year_number(batch.span.start).zero_pad(13)}{batch_suffix}"
 }
 
-// Makes this process the folder's only writer. The kernel drops the lock however the process ends.
-pub fn lock(folder: Path) -> io.Lock {
-  held = io.lock("{folder}/", wait: lock_wait) catch io.Error { reason: :busy, .. } {
-    fail Problem.busy
-  }
+// Opens a folder, and makes this process its only writer. The kernel drops the lock however the
+// process ends.
+pub fn lock(path: Path) -> (io.Folder, io.Lock) {
+  claim if succeeds { io.Folder.lock(result.0, shared: false) returned _ }
 
-  // A writer that was killed may have left half a file, or a name that isn't on the disk yet.
-  _ = file_changes.remove_temps(folder)
-  io.sync(folder)
-  held
+  folder = io.Folder.open_to_edit(path)
+  held = folder.lock(wait: lock_wait) catch io.Error { reason: :busy, .. } { fail Problem.busy }
+
+  // A writer that was killed may have left half a file, or a name that isn't on the disk yet. Only
+  // files that nobody is using are removed, so it does no harm if the path has changed hands.
+  _ = file_changes.remove_temps(path)
+  folder.sync()
+  (folder, held)
 }
 
 // This needs no lock. The settings are read last, so they cover all the batches that were found,
 // even if another process extends the run meanwhile.
-pub fn read(folder: Path) -> Contents {
+pub fn read(folder: io.Folder) -> Contents {
   claim if succeeds {
     every batch in result.batches {
-      any io.read(_, _) returned file { decode<Batch>(file) == batch }
+      any io.Folder.read(_, _, _) returned file { decode<Batch>(file) == batch }
     }
   }
 
   var batches = List<Batch>()
-  for name in io.list_names(folder) {
+  for name in folder.list_names() {
     if not name.ends_with(batch_suffix) { continue }
-    batch = decode<Batch>(io.read("{folder}/{name}")) else fail Problem.damaged(name)
+    batch = decode<Batch>(folder.read(name)) else fail Problem.damaged(name)
     if name != batch_name(batch) { fail Problem.misnamed(name) }
     batches.push(batch)
   }
 
-  saved = io.read("{folder}/{settings_name}") catch io.Error { reason: :missing, .. } {
+  saved = folder.read(settings_name) catch io.Error { reason: :missing, .. } {
     return Contents { settings: none, batches }
   }
 
@@ -84,20 +88,25 @@ pub fn read(folder: Path) -> Contents {
   Contents { settings, batches }
 }
 
-pub fn save_settings(folder: Path, settings: Settings) {
-  claim if succeeds { io.save returned _ }
-  claim before io.save(_, file, durable) {
-    durable and decode<Settings>(file) is some(loaded) and identical(loaded, settings)
+pub fn save_settings(folder: io.Folder, settings: Settings) {
+  claim if succeeds { io.Folder.save returned _ }
+  claim before io.Folder.save(to, _, file, _, durable) {
+    to == folder
+      and durable
+      and decode<Settings>(file) is some(loaded)
+      and identical(loaded, settings)
   }
 
-  io.save("{folder}/{settings_name}", with_checksum(bytes.encode(settings)))
+  folder.save(settings_name, with_checksum(bytes.encode(settings)))
 }
 
-pub fn save_batch(folder: Path, batch: Batch) {
-  claim if succeeds { io.save returned _ }
-  claim before io.save(_, file, durable) { durable and decode<Batch>(file) == batch }
+pub fn save_batch(folder: io.Folder, batch: Batch) {
+  claim if succeeds { io.Folder.save returned _ }
+  claim before io.Folder.save(to, _, file, _, durable) {
+    to == folder and durable and decode<Batch>(file) == batch
+  }
 
-  io.save("{folder}/{batch_name(batch)}", with_checksum(bytes.encode(batch)))
+  folder.save(batch_name(batch), with_checksum(bytes.encode(batch)))
 }
 
 // A flipped bit in a loss or a ceiling would still decode, and would give a wrong tail.
