@@ -80,6 +80,18 @@ test "a batch that's copied in from another run is refused" with scenarios {
   })
 }
 
+test "another model's batch beyond the end of the run isn't taken for committed years"
+    with scenarios {
+  with_tool(() => {
+    _ = succeed(start)
+    _ = succeed("run other --model edited.json --years 200 --batch-years 100")
+    write_file("r/0000000000101.batch", contents("other/0000000000101.batch"))
+    expect run_command("run r") == refusal(
+      "\"0000000000101.batch\" can't be part of this run, as it comes from another model version"
+    )
+  })
+}
+
 test "a damaged file stops the run, and is made again once it's removed" with scenarios {
   name = each("0000000000041.batch", "run.settings")
   with_tool(() => {
