@@ -145,6 +145,18 @@ pub fn advance(path: Path, request: Request) -> (Run, Int) {
       or any store.read(_) returned contents { contents.settings == run.settings }
   }
 
+  // The years that are said to be committed are this run's own.
+  claim every last_year: Index {
+    if fails Problem.too_short(last_year) {
+      any store.read(_) returned contents {
+        settings.decide(contents.settings, request) returns decided
+          and any batch in contents.batches {
+            batch.origin == decided.origin and batch.span.end == last_year
+          }
+      }
+    }
+  }
+
   // A mistyped name shouldn't leave an empty folder behind.
   if not io.exists(path) { _ = settings.decide(none, request) }
   io.make_folders(path)
