@@ -164,7 +164,8 @@ pub fn advance(path: Path, request: Request) -> (Run, Int) {
   (folder, _lock) = store.lock(path)
   Contents { settings: saved, batches } = take store.read(folder)
   decided = settings.decide(saved, request)
-  if batches.last() is some(last) and last.span.end > decided.years {
+  if batches.last_where(batch => batch.origin == decided.origin) is some(last)
+      and last.span.end > decided.years {
     fail Problem.too_short(last.span.end)
   }
 
@@ -199,6 +200,7 @@ fn Run.fill(edit self, folder: io.Folder, gap: Span) -> Int {
   proved require @ledger.origin.model_version == sampler.model_version(@settings.model)
   claim before Run.simulate(run, span, _) { run.ledger.has_room_for(span) }
   claim Ledger.add never failed
+  claim never fails Problem.too_short(_)
 
   // A new batch keeps as many years as the settings say, or all that it has.
   claim before store.save_batch(_, batch) {
@@ -425,6 +427,7 @@ fn Run.simulate(self, span: Span, quota: Quota) -> Batch {
 
   claim if succeeds { is_drawn_from(result, @settings.model) }
   claim never fails Problem.replay_refused(_, _)
+  claim never fails Problem.too_short(_)
 
   // A signal stops the work here. The batch before was saved as cleanup, so it isn't lost.
   if not tasks.yield_now() { fail Problem.interrupted }
