@@ -75,8 +75,8 @@ ceiling is the worst year that it discarded.
   and seed.
 - `run` goes by the seed and the sizes that were asked for, and otherwise by those that were saved.
   Resuming with a model whose version differs, or with another seed, is refused.
-- `run` simulates no committed year again, and succeeds only once it has every year. A run that
-  lacks a year gets no report.
+- `run` doesn't simulate again the years of a batch that it found in the folder, and succeeds only
+  once it has every year. A run that lacks a year gets no report.
 - Each new batch or replay is saved before the next is begun.
 
 **Proved, if the batches that are read from the folder are true:**
@@ -103,8 +103,8 @@ years. They don't say that a command ends, or that it never panics.
   years, and that the number of cores makes no difference.
 - That an edited model gets another version. The years of a few models are pinned, so that a change
   to the drawing that leaves the version alone is likely to be seen.
-- That files survive kills, power cuts and failing disks, that the lock is held for as long as a
-  command writes, and that `status` can look meanwhile.
+- That every batch in the folder is found, that files survive kills, power cuts and failing disks,
+  that the lock is held for as long as a command writes, and that `status` can look meanwhile.
 - That a replay keeps little more than the tail needs, and that two replays of a batch are enough
   for a report.
 - Reading the command line and the model, the defaults, and the printing. Whole reports are compared

@@ -148,6 +148,13 @@ fn perform(command: Command) {
       }
   }
 
+  // So is a plan.
+  claim before display.plan(shown, listed) {
+    command is :plan(_, options) and any runs.Run.batches_in_doubt(of, asked) returned given {
+      identical(of, shown) and asked == options.question() and given == listed
+    }
+  }
+
   output = match command {
     :run(folder, options) => run(folder.path(), options)
     :report(folder, options) => report(folder.path(), options.question())

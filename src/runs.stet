@@ -145,6 +145,13 @@ pub fn advance(path: Path, request: Request) -> (Run, Int) {
       or any store.read(_) returned contents { contents.settings == run.settings }
   }
 
+  // No year of a batch that was found in the folder is simulated again.
+  claim before Run.fill(_, _, gap) {
+    every store.read(_) returned contents {
+      every batch in contents.batches { batch.span.end <= gap.start or gap.end <= batch.span.start }
+    }
+  }
+
   // The years that are said to be committed are this run's own.
   claim every last_year: Index {
     if fails Problem.too_short(last_year) {
@@ -199,6 +206,7 @@ fn Run.fill(edit self, folder: io.Folder, gap: Span) -> Int {
   proved require @ledger.has_room_for(gap)
   proved require @ledger.origin.model_version == sampler.model_version(@settings.model)
   claim before Run.simulate(run, span, _) { run.ledger.has_room_for(span) }
+  claim before Run.simulate(_, span, _) { gap.start <= span.start and span.end <= gap.end }
   claim Ledger.add never failed
   claim never fails Problem.too_short(_)
 
