@@ -11,6 +11,18 @@
 - **How is an average put in whole units?** To the nearest, with halves going up. The exact sum is
   reported beside it.
 - **Which of two years with equal losses ranks first?** The earlier one.
+- **Must a run withstand someone who edits its files?** The checksum only catches accidents. A batch
+  that's changed along with its checksum can give a wrong report, with no warning. A command that
+  replayed every batch would find that, and would take as long as the run did.
+- **Should an extension first replay an old batch?** It goes by the model version alone. A build that
+  draws differently in a way that the version misses would mix its years with the old ones, and only
+  a later replay would notice. The check would cost one batch for each `run`.
+- **Should a run survive the loss of `run.settings`?** That file has its only copy of the model. It's
+  made again only if `run` is given the same model and seed, and nothing says what the seed was. With
+  another seed, the run's own batches are refused as foreign.
+- **How long must a run be able to get?** Every command holds all the kept years in memory. With the
+  defaults a report takes about 0.6 GB for each billion years, so memory runs out long before the
+  limit of 10^12 years.
 
 ## Rules that must always hold
 

@@ -94,7 +94,7 @@ years. They don't say that a command ends, or that it never panics.
 
 **Checked on every call,** in case a file isn't true:
 - Each file that's read must match its checksum. One that was forged along with its checksum can
-  give a wrong report.
+  give a wrong report, or a panic.
 - A replay must give the total, the kept years and the ceiling that were saved.
 - Before a report is printed, every batch's ceiling must rank below the tail.
 
