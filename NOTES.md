@@ -2,27 +2,9 @@
 
 ## Open questions about the spec
 
-- **What is a "supplied loss model"?** Here it's a JSON file of lines of business, each with a
-  Poisson number of claims and a distribution of claim sizes. It isn't a program of the user's,
-  because then nothing could tell when its version had changed.
-- **How long is a tail that isn't a whole number of years?** 1% of 250 years is taken as the 3
-  worst, each with full weight. Some definitions of expected shortfall give the third a half weight,
-  and come out a little higher.
-- **How is an average put in whole units?** To the nearest, with halves going up. The exact sum is
-  reported beside it.
-- **Which of two years with equal losses ranks first?** The earlier one.
-- **Must a run withstand someone who edits its files?** The checksum only catches accidents. A batch
-  that's changed along with its checksum can give a wrong report, with no warning. A command that
-  replayed every batch would find that, and would take as long as the run did.
-- **Should an extension first replay an old batch?** It goes by the model version alone. A build that
-  draws differently in a way that the version misses would mix its years with the old ones, and only
-  a later replay would notice. The check would cost one batch for each `run`.
-- **Should a run survive the loss of `run.settings`?** That file has its only copy of the model. It's
-  made again only if `run` is given the same model and seed, and nothing says what the seed was. With
-  another seed, the run's own batches are refused as foreign.
-- **How long must a run be able to get?** Every command holds all the kept years in memory. With the
-  defaults a report takes about 0.6 GB for each billion years, so memory runs out long before the
-  limit of 10^12 years.
+- **How do two `huge` claims that paid the same rank?** `huge` is taken to be only how a size is
+  shown, so the larger claim ranks first, even if its line is the later one. Sizes beyond a float's
+  range (about 10^308) are equal.
 
 ## Rules that must always hold
 
@@ -31,17 +13,36 @@
 3. No year is counted twice or left out, however often the program is killed.
 4. Batches from different model versions, or different seeds, are never combined.
 5. The same model and seed always give me the same years, however the work was split up.
-6. I don't wait for the replay of a batch that has nothing to add to my tail.
+6. I don't wait for the replay of a batch that has nothing to add to my tail. The one exception is
+   a batch that was saved without its lines' totals, which `--by-line` replays once.
 7. A replay keeps little more than my tail needs, even when many years have the same loss.
 8. A command never writes in another run's folder, even if mine is renamed or a link to it is
    pointed elsewhere meanwhile. It carries on in the folder that it opened.
+9. Each line's figures are those I'd get by drawing every year by line and sorting the years by their
+   whole loss, whatever the batch sizes, extensions and kills.
+10. The parts add up exactly: a year's claims to its loss, and the lines to the report's sum, average
+    and mean.
+11. A replay never leaves a batch with fewer kept years.
+12. I get no figures from years that are drawn again, if this build can't replay the run or a kept
+    year comes out with another loss.
 
 ## Other rules that a user would notice
 
+- A model is a JSON file of lines of business, and never a program of the user's, since nothing could
+  tell when that had changed.
+- A tail that isn't a whole number of years is rounded up, and each year has full weight. So 1% of
+  250 years is the 3 worst.
+- A report's averages and its mean go to the nearest whole unit, with halves going up.
+- Of two years with equal losses, the earlier ranks first.
+- Each line's average and mean is rounded down. The units that are then missing from the report's own
+  figure go, one each, to the lines with the largest remainders, the earlier line first in a tie.
+- Beyond its replays, `--by-line` draws only the years of its tails again, and not the rest of `--top`.
+- `year` ranks claims by what was paid, then by size, and then the earlier line first. It also refuses
+  a discarded year that doesn't fit its batch's ceiling. It needs no lock, and writes nothing.
 - Any change to a model's contents makes a new version, even to a name. Spacing and the order of an
   object's fields don't.
 - A build whose random draws differ gives the same model a new version too. It can report from an
-  older run's kept years, but can't resume, extend or replay that run.
+  older run's kept years, but can't resume, extend or replay that run, or give `--by-line` or `year`.
 - A run keeps a copy of its model. If `--model` is left out, later edits to the file have no effect.
 - `--batch-years` and `--keep` can change from one `run` to the next, and apply only to new batches.
 - `--years` can be lowered, but not below the last committed year.
@@ -50,9 +51,20 @@
 - A replay keeps the batch's expected share of the tail, plus a quarter and 32 more years. If more
   of its years are sure to be in the tail, as happens with ties, it keeps those and up to 32 more. A
   batch may be replayed twice for a report, and more often only by a freak of chance.
+- Any replay saves the batch's line totals. One that's made only for those keeps the same years.
 - If a year's loss would pass 2^63 - 1, the run stops and names that year. Nothing is capped.
 - A damaged, renamed or foreign batch file stops every command until it's removed. Files in the
   folder that aren't `run.settings` or `*.batch` are ignored. The folder may be reached through a
   link, but those files can't be links.
+- The checksum only catches accidents. A batch that's changed along with its checksum can give a
+  wrong report, with no warning, or a panic.
+- An extension goes by the model version alone, and replays no old batch. A build that draws
+  differently in a way that the version misses would mix its years with the old ones, and that would
+  be noticed only when old years are drawn again.
+- `run.settings` has the run's only copy of the model. If it's lost, `run` makes it again only from
+  the same model and seed, and nothing says what the seed was. With another seed, the run's own
+  batches are refused as foreign.
+- Every command holds all the kept years in memory. With the defaults a report takes about 0.6 GB for
+  each billion years, so memory runs out long before the limit of 10^12 years.
 - The limits are 10^12 years in a run, 10^8 in a batch, 10^9 claims a year in a line, 10^15 for an
   amount in a model, and ten decimal places in a percentage.
