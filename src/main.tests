@@ -133,7 +133,7 @@ const lumpy = `{"name": "Lumpy", "currency": "EUR", "lines": [{"name": "A", "cla
 
 // The words of each row of a report's two tables, from a sort of every year.
 fn expected_rows(source: [u8], seed: Int, years: Int, size: Int) -> List<Text> {
-  losses = sampler.losses(model.parse(source), seed, Span { start: 0, end: years })
+  losses = sampler.draw_span(model.parse(source), seed, Span { start: 0, end: years }).losses
   worst = copy plain.ranked(losses)[..size]
   sum = worst.sum(year => year.loss)
   average = sum / size + if sum % size * 2 >= size { 1 } else { 0 }
@@ -206,7 +206,7 @@ test "a report names the run's own model, seed and currency" with scenarios {
     write_file("lumpy.json", lumpy)
     _ = succeed("run r --model lumpy.json --years 50 --seed=-3")
     version = sampler.model_version(model.parse(lumpy)).first_bytes(12)
-    total = sampler.losses(model.parse(lumpy), -3, Span { start: 0, end: 50 }).sum()
+    total = sampler.draw_span(model.parse(lumpy), -3, Span { start: 0, end: 50 }).losses.sum()
     expect succeed("report r").stdout.lines()[..2] == [
       "Lumpy, version {version}, seed -3",
       "50 years, with a mean loss of EUR {(total / 50).with_commas()}",

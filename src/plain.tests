@@ -1,6 +1,8 @@
-// Helpers for tests, and the slow, obvious way to rank years.
+// Helpers for tests, and the slow, obvious way to draw and rank years.
+import random
 import ./batches { Origin, summarize }
 import ./ledger { Ledger }
+import ./model { Model }
 import ./years { Loss, Span, Year }
 
 pub const origin = Origin { model_version: "test", seed: 1 }
@@ -39,3 +41,40 @@ pub fn ledger_of(losses: [Loss], batch_years: Int, keep: Int) -> Ledger {
 
 pub type BatchYears = Int where 1 <= it <= 9
 pub type Keep = Int where 0 <= it <= 4
+
+// `size` is a whole number, which may be too large for an Int.
+pub data Claim { line: Size, size: F64, paid: Loss }
+
+// Lists every claim of a year, without the sampler. The year's loss has to fit in an Int, and no
+// line may have more than 500 claims in an average year.
+pub fn claims(model: Model, seed: Int, index: Int) -> List<Claim> {
+  var rng = random.stream(seed, index), all = List<Claim>()
+  for at, line in model.lines {
+    if line.claims_per_year == 0.0 { continue }
+    var count = 0, product = rng.float()
+    while product >= (-line.claims_per_year).exp() {
+      count += 1
+      product *= rng.float()
+    }
+
+    for _ in 0..count {
+      size = match line.severity {
+        :fixed(fixed) => F64(fixed.amount)
+        :lognormal(shape) => (shape.median * (shape.sigma * rng.normal()).exp()).round()
+        :pareto(shape) => (shape.minimum * (-(1.0 - rng.float()).ln() / shape.alpha).exp()).round()
+      }
+
+      excess = max(size.to_int_clamped(0, Int.max_value()) - line.deductible, 0)
+      all.push(Claim { line: at, size, paid: min(excess, line.limit else excess) })
+    }
+  }
+
+  all
+}
+
+// What each line pays for these claims.
+pub fn by_line(model: Model, paid_for: [Claim]) -> List<i128> {
+  List.filled_by(model.lines.size, at => {
+    total(paid_for.filter(one => one.line == at).map(one => one.paid))
+  })
+}

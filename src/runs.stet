@@ -443,6 +443,6 @@ fn Run.simulate(self, span: Span, quota: Quota) -> Batch {
   model = @settings.model
   seed = @settings.origin.seed
   origin = Origin { model_version: sampler.model_version(model), seed }
-  losses = sampler.losses(model, seed, span)
+  losses = sampler.draw_span(model, seed, span).losses
   summarize(origin, span, losses, quota.size(span, losses))
 }

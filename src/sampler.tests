@@ -1,3 +1,5 @@
+import ./plain
+
 const example: [u8] = embed "../examples/alpine.json"
 const sample_size = 40_000
 
@@ -21,15 +23,32 @@ fn sizes(severity: Severity) -> List<F64> {
 test "a year's loss doesn't depend on how the years are split" (seed: Int, cut: u8) {
   alpine = model.parse(example)
   middle = Int(cut) + 1
-  expect losses(alpine, seed, Span { start: 0, end: 300 })
-    == losses(alpine, seed, Span { start: 0, end: middle })
-      + losses(alpine, seed, Span { start: middle, end: 300 })
+  expect draw_span(alpine, seed, Span { start: 0, end: 300 }).losses
+    == draw_span(alpine, seed, Span { start: 0, end: middle }).losses
+      + draw_span(alpine, seed, Span { start: middle, end: 300 }).losses
+}
+
+// The longer spans have several years in each part of the work, and a last part that's short.
+test "a span's losses and line totals are those of its years' claims" (seed: Int) {
+  alpine = model.parse(example)
+  size = each(1, most_parts, most_parts + 1, 1001)
+  years = List.filled_by(size, offset => plain.claims(alpine, seed, 70 + offset))
+  expect draw_span(alpine, seed, Span { start: 70, end: 70 + size }) == Drawn {
+    losses: years.map(year => year.sum(one => one.paid)),
+    line_totals: plain.by_line(alpine, years.flat_map(year => year)),
+  }
+}
+
+test "a line's total may need more than 64 bits" {
+  large = one_line(400.0, fixed(1_000_000_000_000_000))
+  drawn = draw_span(large, 1, Span { start: 0, end: 50 })
+  expect drawn.line_totals == [plain.total(drawn.losses)] and drawn.line_totals[0] > Int.max_value()
 }
 
 // If this fails, every saved run has become another model version, and can't be resumed.
 test "the example's years and version stay the same" {
   alpine = model.parse(example)
-  expect losses(alpine, 1, Span { start: 0, end: 3 }) == [21301348, 19693014, 8450601]
+  expect draw_span(alpine, 1, Span { start: 0, end: 3 }).losses == [21301348, 19693014, 8450601]
   expect model_version(alpine) == "ed6bd3c2dcfb6f704354d93c1db58570102f530e63982db067b3437a09c8336c"
 }
 
@@ -60,7 +79,7 @@ test "other models' years stay the same" {
     ),
   )
   pinned = Model { name: "Test", currency: "CHF", lines: [Line { ..line, severity }] }
-  expect losses(pinned, seed, Span { start, end: start + 2 }) == expected
+  expect draw_span(pinned, seed, Span { start, end: start + 2 }).losses == expected
 }
 
 // Such a run would look longer than it is, or a second seed would seem to confirm the first.
@@ -69,7 +88,7 @@ test "no year is repeated by another seed, or later in the run" {
   var seen = Set<Loss>()
   for seed in [1, 2, 3, 0, -1, 1 + (1 << 32), Int.min_value(), Int.max_value()] {
     for start in [0, 1 << 16, 1 << 31, 1 << 32, 1 << 39] {
-      seen.extend(losses(wide, seed, Span { start, end: start + 20 }))
+      seen.extend(draw_span(wide, seed, Span { start, end: start + 20 }).losses)
     }
   }
 
@@ -77,21 +96,22 @@ test "no year is repeated by another seed, or later in the run" {
 }
 
 test "the number of claims has a Poisson distribution" {
-  counts = losses(one_line(2.0, fixed(1)), 1, Span { start: 0, end: sample_size })
+  counts = draw_span(one_line(2.0, fixed(1)), 1, Span { start: 0, end: sample_size }).losses
   for (claims, probability) in [(0, 0.135335), (1, 0.270671), (3, 0.180447), (6, 0.012030)] {
     expect is_likely(counts.count(count => count == claims), probability)
   }
 }
 
 test "a large number of claims has the right mean and variance" {
-  counts = losses(one_line(1234.5, fixed(1)), 1, Span { start: 0, end: 2000 })
+  counts = draw_span(one_line(1234.5, fixed(1)), 1, Span { start: 0, end: 2000 }).losses
   mean = F64(counts.sum()) / 2000.0
   variance = counts.sum(count => (F64(count) - mean).powi(2)) / 1999.0
   expect (mean - 1234.5).abs() < 4.0 and (variance - 1234.5).abs() < 200.0
 }
 
 test "a line with no claims costs nothing" {
-  expect losses(one_line(0.0, fixed(9)), 1, Span { start: 0, end: 500 }).all(loss => loss == 0)
+  expect draw_span(one_line(0.0, fixed(9)), 1, Span { start: 0, end: 500 }).losses
+    .all(loss => loss == 0)
 }
 
 test "lognormal and Pareto sizes have the right quantiles" {
@@ -114,7 +134,16 @@ test "a claim is rounded, and then the deductible and the limit apply" {
 test "a loss that can't be counted is a failure" {
   wild = one_line(5.0, :pareto(model.Pareto { minimum: 1.0, alpha: 0.001 }))
   many = one_line(20_000.0, fixed(1_000_000_000_000_000))
-  expect losses(each(wild, many), 1, Span { start: 7, end: 9 }) fails LossTooLarge { index: 7 }
+  expect draw_span(each(wild, many), 1, Span { start: 7, end: 9 }) fails LossTooLarge { index: 7 }
+}
+
+test "so is a year whose lines can each be counted, but not their sum" {
+  half = one_line(6000.0, fixed(1_000_000_000_000_000))
+  span = Span { start: 7, end: 9 }
+  expect draw_span(half, 1, span) succeeds
+  expect draw_span(Model { ..half, lines: half.lines + half.lines }, 1, span) fails LossTooLarge {
+    index: 7,
+  }
 }
 
 test "a model's version follows its contents, and not its layout" {
