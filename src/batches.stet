@@ -7,7 +7,14 @@ pub data Origin { model_version: Text, seed: Int }
 
 // `kept` is the batch's worst years, worst first. `ceiling` is the worst year that was discarded,
 // if any was. It has the year's index as well as its loss, so that it settles ties too.
-pub data Batch { origin: Origin, span: Span, total: i128, kept: List<Year>, ceiling: Year? }
+pub data Batch {
+  origin: Origin,
+  span: Span,
+  total: i128,
+  kept: List<Year>,
+  ceiling: Year?,
+  line_totals: List<i128>? = none,  // In the model's order. Earlier releases didn't save these.
+}
 
 pub Batch is Bytes { is_saved = true }
 
@@ -48,9 +55,17 @@ pub fn is_under(year: Year, ceiling: Year?) -> Bool {
 }
 
 // Sums up the losses of the years in `span`, and keeps the `keep` worst.
-pub fn summarize(take origin: Origin, span: Span, losses: [Loss], keep: Index) -> Batch {
+pub fn summarize(
+  take origin: Origin,
+  span: Span,
+  losses: [Loss],
+  keep: Index,
+  take line_totals: List<i128>? = none,
+) -> Batch {
   require losses.size == span.size()
-  claim result.origin == old origin and result.span == span
+  claim result.origin == old origin
+    and result.span == span
+    and result.line_totals == old line_totals
   claim result.kept.size == min(keep, span.size())
   claim every run: List<Loss> {
     if span.end <= run.size and run[span.start..span.end] == losses { describes(result, run) }
@@ -88,7 +103,7 @@ pub fn summarize(take origin: Origin, span: Span, losses: [Loss], keep: Index) -
   }
 
   discard_beyond(keep, edit kept, edit ceiling)
-  Batch { origin, span, total, kept, ceiling }
+  Batch { origin, span, total, kept, ceiling, line_totals }
 }
 
 spec fn is_above(years: [Year], ceiling: Year?) -> Bool {
@@ -119,7 +134,8 @@ fn discard_beyond(keep: Index, edit kept: List<Year>, edit ceiling: Year?) {
 pub proof fn true_replay_widens(replay: Batch, saved: Batch, losses: [Loss]) {
   require describes(replay, losses), describes(saved, losses)
   require replay.origin == saved.origin, replay.span == saved.span
-  require replay.kept.size > saved.kept.size
+  require saved.line_totals is none or saved.line_totals == replay.line_totals
+  require replay.kept.size >= saved.kept.size, replay.has_more_than(saved)
   claim replay.widens(saved)
 
   same_years_kept(replay, saved, losses, saved.kept.size)
@@ -134,12 +150,18 @@ proof fn same_years_kept(a: Batch, b: Batch, losses: [Loss], count: Int) {
   if count > 0 { same_years_kept(a, b, losses, count - 1) }
 }
 
-// Whether a replay found all that `saved` says, and kept more of it.
+// Whether a replay found all that `saved` says, and has more to say.
 pub fn Batch.widens(self, saved: Batch) -> Bool {
   @origin == saved.origin
     and @span == saved.span
     and @total == saved.total
-    and @kept.size > saved.kept.size
+    and (saved.line_totals is none or @line_totals == saved.line_totals)
+    and @kept.size >= saved.kept.size
     and @kept[..saved.kept.size] == saved.kept
-    and saved.ceiling == @kept[saved.kept.size]
+    and saved.ceiling == (@kept.get(saved.kept.size) else @ceiling)
+    and @has_more_than(saved)
+}
+
+fn Batch.has_more_than(self, saved: Batch) -> Bool {
+  @kept.size > saved.kept.size or (saved.line_totals is none and @line_totals is not none)
 }

@@ -24,3 +24,19 @@ test "a replay has to agree with all that was saved" {
   wider = summary([5, 9, 1, 7, 2], 3)
   expect not Batch { ..wider, origin: Origin { ..origin, seed: 2 } }.widens(saved)
 }
+
+test "a replay may add the line totals, but can't change them or keep fewer years" {
+  losses: List<Loss> = [5, 9, 1, 7, 2]
+  keep = each(0, 2, 5)
+  saved = summary(losses, keep)
+  replay = Batch { ..saved, line_totals: [20, 4] }
+  expect replay.widens(saved) and not replay.widens(replay) and not saved.widens(replay)
+  expect not Batch { ..replay, ceiling: Year { index: 10, loss: 6 } }.widens(saved)
+  expect not replay.widens(summary(losses + [0], keep))
+  if keep == 5 { return }
+
+  wider = Batch { ..summary(losses, keep + 1), line_totals: replay.line_totals }
+  expect wider.widens(saved) and wider.widens(replay)
+  expect not replay.widens(Batch { ..wider, line_totals: none })
+  expect not Batch { ..wider, line_totals: each(none, [19, 5]) }.widens(replay)
+}

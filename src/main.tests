@@ -395,3 +395,25 @@ test "two models that race for a new folder aren't mixed" with scenarios {
     "another process",
   ]))
 }
+
+// The last release without line totals wrote these, by `start` with --years 82. So the third batch
+// has two years, and discarded nothing.
+const old_files = embed "../test/old-run/"
+
+fn write_old_run() {
+  for (name, file) in old_files { write_file("r/{name}", file) }
+}
+
+test "a folder without line totals opens, resumes, extends and is replayed" with scenarios {
+  with_tool(() => {
+    write_old_run()
+    expect succeed("status r").stdout
+      == heading + "82 of 82 years committed in 3 batches, with 6 kept\n"
+    expect succeed("report r --top 1 --tail 1").stderr == "replayed 0 of 3 batches\n"
+
+    remove_file("r/0000000000081.batch")
+    expect succeed("run r").stderr == "simulated 1 of 3 batches\n"
+    expect succeed("run r --years 100").stderr == "simulated 1 of 4 batches\n"
+    expect rows(succeed("report r --tail 50 --top 50").stdout) == expected_rows(example, 1, 100, 50)
+  })
+}

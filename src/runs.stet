@@ -7,7 +7,7 @@ import ./ledger { Ledger, Refusal }
 import ./model { Model }
 import ./quotas { Quota }
 import ./replays { Search, widening_is_followed }
-import ./sampler { draws }
+import ./sampler { Drawn, are_line_totals, draws }
 import ./settings { Request }
 import ./store { Contents, Settings }
 import ./tail { is_sorted_run, is_tail_kept, needs_replay }
@@ -55,11 +55,17 @@ pub Problem is Shown {
 
 // Whether a batch tells the truth about the years that a model gives with the batch's seed.
 pub spec fn is_drawn_from(batch: Batch, model: Model) -> Bool {
-  every losses: List<Loss> {
+  has_true_lines(batch, model) and every losses: List<Loss> {
     if draws(model, batch.origin.seed, losses) and batch.span.end <= losses.size {
       describes(batch, losses)
     }
   }
+}
+
+// Whether a batch's line totals, if it has them, are what the lines pay in its years.
+spec fn has_true_lines(batch: Batch, model: Model) -> Bool {
+  totals = batch.line_totals else return true
+  are_line_totals(totals, model, batch.origin.seed, range_list(batch.span.start, batch.span.end))
 }
 
 // Whether `losses` has the loss that the run's model and seed give each of its years.
@@ -443,6 +449,6 @@ fn Run.simulate(self, span: Span, quota: Quota) -> Batch {
   model = @settings.model
   seed = @settings.origin.seed
   origin = Origin { model_version: sampler.model_version(model), seed }
-  losses = sampler.draw_span(model, seed, span).losses
-  summarize(origin, span, losses, quota.size(span, losses))
+  Drawn { losses, line_totals } = take sampler.draw_span(model, seed, span)
+  summarize(origin, span, losses, quota.size(span, losses), line_totals)
 }

@@ -1,6 +1,7 @@
 import file_details
 import system { FakeDisk }
 import ./model
+import ./plain
 
 const example: [u8] = embed "../examples/alpine.json"
 const whole_run = Question { top: 30, tails: [] }
@@ -20,6 +21,19 @@ test "a replay that disagrees with its saved batch stops the report, and isn't s
   store.save_batch(folder(), altered)
   expect report("r", whole_run) fails Problem.replay_refused(_, :not_repeated)
   expect store.read(folder()).batches == [altered]
+}
+
+test "a batch is saved with its line totals, and a replay has to give the same ones" {
+  run = small_run()
+  alpine = run.settings.model
+  totals = plain.by_line(
+    alpine,
+    List.filled_by(30, i => plain.claims(alpine, 1, i)).flat_map(year => year),
+  )
+  expect store.read(folder()).batches[0].line_totals == totals
+
+  store.save_batch(folder(), Batch { ..run.ledger.batches[0], line_totals: totals.reversed() })
+  expect report("r", whole_run) fails Problem.replay_refused(_, :not_repeated)
 }
 
 test "a build that draws differently can report what was kept, but can't replay" {
