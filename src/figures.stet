@@ -21,7 +21,7 @@ pub fn Query.depth(self) -> Count {
 }
 
 // Whether `average` is `sum / count` to the nearest whole unit, with halves going up.
-spec fn is_average(average: Int, sum: Int, count: Int) -> Bool {
+pub spec fn is_average(average: Int, sum: Int, count: Int) -> Bool {
   (2 * average - 1) * count <= 2 * sum < (2 * average + 1) * count
 }
 
@@ -77,7 +77,7 @@ fn measure(worst: [Year], size: Count) -> Tail {
   Tail { size, threshold: worst[size - 1].loss, sum, average: average(sum, size) }
 }
 
-fn average(sum: i128, count: Count) -> Loss {
+pub fn average(sum: i128, count: Count) -> Loss {
   require sum >= 0
   claim is_average(result, sum, count)
 
