@@ -1,7 +1,9 @@
 // What the commands print for people.
 import unicode
+import ./breakdown { Breakdown }
+import ./model { Line }
 import ./runs { Question, Report, Run }
-import ./years { year_number }
+import ./years { Loss, year_number }
 
 // Enough of a model version for a person to tell two apart.
 const version_digits = 12
@@ -43,9 +45,39 @@ pub fn report(question: Question, report: Report) -> Text {
   }
 
   years = report.run.ledger.years.with_noun("year", "years")
-  heading(report.run)
+  text = heading(report.run)
     + "{years}, with a mean loss of {report.run.settings.model.currency} {figures.mean.with_commas()}\n"
     + "\n{columns(tails)}\n{columns(ranked)}"
+
+  by_line = report.breakdown else return text
+  "{text}\n{lines_table(question, report.run.settings.model.lines, by_line)}"
+}
+
+fn lines_table(question: Question, lines: [Line], by_line: Breakdown) -> Text {
+  means = by_line.run.averages
+  var rows: List<List<Text>> = [["Tail", "Line", "Sum", "Average", "Mean", "Capital"]]
+  for i, tail in by_line.tails {
+    width = "{question.tails[i]}"
+    for at, line in lines {
+      rows.push(line_row(width, line.name, tail.sums[at], tail.averages[at], means[at]))
+    }
+
+    rows.push(line_row(width, "All lines", tail.sums.sum(), tail.averages.sum(), means.sum()))
+  }
+
+  columns(rows)
+}
+
+fn line_row(width: Str, name: Str, sum: i128, average: Loss, mean: Loss) -> List<Text> {
+  capital = average - mean
+  [
+    width,
+    name,
+    sum.text().with_commas(),
+    average.with_commas(),
+    mean.with_commas(),
+    capital.with_commas(),
+  ]
 }
 
 pub fn plan(run: Run, in_doubt: [Size]) -> Text {
@@ -57,12 +89,11 @@ pub fn plan(run: Run, in_doubt: [Size]) -> Text {
   var rows: List<List<Text>> = [["First year", "Years", "Kept", "Ceiling"]]
   for at in in_doubt {
     batch = batches[at]
-    ceiling = batch.ceiling else panic("a batch that discarded nothing isn't in doubt")
     rows.push([
       year_number(batch.span.start).with_commas(),
       batch.span.size().with_commas(),
       batch.kept.size.with_commas(),
-      ceiling.loss.with_commas(),
+      if batch.ceiling is some(ceiling) { ceiling.loss.with_commas() } else { "-" },
     ])
   }
 

@@ -73,6 +73,7 @@ data TailOptions {
   // a tail to measure, such as 0.5% or 200 years (1%, 0.5% and 0.1% if there's none)
   tail: List<Width>,
   top: Count = 10,  // how many of the worst years to list
+  by_line: Bool,    // show what each line of business adds to the mean and to each tail
 }
 
 Command is cli.Cli
@@ -120,11 +121,15 @@ fn run(folder: Path, options: RunOptions) -> Text {
 }
 
 fn TailOptions.question(self) -> Question {
-  claim result.top == @top
+  claim result.top == @top and result.by_line == @by_line
   claim result.tails == @tail or (@tail.is_empty() and result.tails == widths.usual)
   claim not result.tails.is_empty()
 
-  Question { top: @top, tails: if @tail.is_empty() { widths.usual } else { @tail } }
+  Question {
+    top: @top,
+    tails: if @tail.is_empty() { widths.usual } else { @tail },
+    by_line: @by_line,
+  }
 }
 
 fn report(folder: Path, question: Question) -> Text {

@@ -417,3 +417,134 @@ test "a folder without line totals opens, resumes, extends and is replayed" with
     expect rows(succeed("report r --tail 50 --top 50").stdout) == expected_rows(example, 1, 100, 50)
   })
 }
+
+const valley = `{"name": "Valley", "currency": "CHF", "lines": [`
+  + `{"name": "Fire", "claims_per_year": 4,`
+  + ` "severity": {"type": "lognormal", "median": 20000, "sigma": 1}, "deductible": 10000},`
+  + `{"name": "Hail", "claims_per_year": 0.8,`
+  + ` "severity": {"type": "pareto", "minimum": 50000, "alpha": 1.5}, "limit": 400000},`
+  + `{"name": "Quake", "claims_per_year": 0.01,`
+  + ` "severity": {"type": "fixed", "amount": 1000000}}]}`
+
+// Many years tie. Two lines share a name, one's claims are often huge, and one never pays.
+const ties = `{"name": "Ties", "currency": "EUR", "lines": [`
+  + `{"name": "Bond", "claims_per_year": 0.6,`
+  + ` "severity": {"type": "fixed", "amount": 1001}},`
+  + `{"name": "Bond", "claims_per_year": 0.6,`
+  + ` "severity": {"type": "pareto", "minimum": 1e15, "alpha": 0.001}, "limit": 1001},`
+  + `{"name": "Glass", "claims_per_year": 0.7,`
+  + ` "severity": {"type": "fixed", "amount": 40}, "deductible": 50},`
+  + `{"name": "Theft", "claims_per_year": 0.5,`
+  + ` "severity": {"type": "fixed", "amount": 1001}}]}`
+
+fn run_valley() {
+  write_file("m.json", valley)
+  expect succeed("run r --model m.json --years 1000 --seed 7 --batch-years 300 --keep 2").stdout
+    == """
+      Valley, version 449d62db0831, seed 7
+      1,000 of 1,000 years committed in 4 batches, with 8 kept
+
+      """
+}
+
+fn run_ties() {
+  write_file("m.json", ties)
+  expect succeed("run r --model m.json --years 12 --seed 646 --batch-years 5 --keep 0").stdout
+    == """
+      Ties, version c75fcbed40c4, seed 646
+      12 of 12 years committed in 3 batches, with 0 kept
+
+      """
+}
+
+test "a report by line" with scenarios {
+  with_tool(() => {
+    run_valley()
+    expect succeed("report r --tail 2.5% --tail 3 --top 3 --by-line").stdout == """
+      Valley, version 449d62db0831, seed 7
+      1,000 years, with a mean loss of CHF 200,409
+
+      Tail  Years  Threshold    Average         Sum
+      2.5%     25    693,733    903,120  22,578,009
+         3      3  1,102,465  1,184,464   3,553,391
+
+      Rank  Year       Loss
+         1   943  1,323,666
+         2   609  1,127,260
+         3   870  1,102,465
+
+      Tail       Line         Sum    Average     Mean  Capital
+      2.5%       Fire   6,443,156    257,726   94,680  163,046
+      2.5%       Hail   8,134,853    325,394   97,729  227,665
+      2.5%      Quake   8,000,000    320,000    8,000  312,000
+      2.5%  All lines  22,578,009    903,120  200,409  702,711
+         3       Fire     249,375     83,125   94,680  -11,555
+         3       Hail     304,016    101,339   97,729    3,610
+         3      Quake   3,000,000  1,000,000    8,000  992,000
+         3  All lines   3,553,391  1,184,464  200,409  984,055
+
+      """
+  })
+}
+
+test "a report by line, whose tail ends among equal losses" with scenarios {
+  with_tool(() => {
+    run_ties()
+    expect succeed("report r --tail 25% --tail 100% --top 4 --by-line").stdout == """
+      Ties, version c75fcbed40c4, seed 646
+      12 years, with a mean loss of EUR 1,919
+
+      Tail  Years  Threshold  Average     Sum
+       25%      3      3,003    3,670  11,011
+      100%     12          0    1,919  23,023
+
+      Rank  Year   Loss
+         1     5  4,004
+         2    12  4,004
+         3     7  3,003
+         4     8  3,003
+
+      Tail       Line     Sum  Average   Mean  Capital
+       25%       Bond   3,003    1,001    668      333
+       25%       Bond   7,007    2,336    834    1,502
+       25%      Glass       0        0      0        0
+       25%      Theft   1,001      333    417      -84
+       25%  All lines  11,011    3,670  1,919    1,751
+      100%       Bond   8,008      668    668        0
+      100%       Bond  10,010      834    834        0
+      100%      Glass       0        0      0        0
+      100%      Theft   5,005      417    417        0
+      100%  All lines  23,023    1,919  1,919        0
+
+      """
+  })
+}
+
+test "--by-line replays the batches without line totals once, and they keep their years"
+    with scenarios {
+  with_tool(() => {
+    write_old_run()
+    status = succeed("run r --years 100").stdout
+    _ = succeed("run new --model model.json --years 100")
+
+    expect succeed("plan r --top 1").stdout == heading + "0 of 4 batches may need a replay\n"
+    expect succeed("plan r --top 1 --by-line").stdout == heading + """
+      3 of 4 batches may need a replay
+
+      First year  Years  Kept     Ceiling
+               1     40     2  54,302,705
+              41     40     2  57,451,619
+              81      2     2           -
+
+      """
+
+    stdout = succeed("report new --top 1 --by-line").stdout
+    for replayed in [3, 0] {
+      expect run_command("report r --top 1 --by-line")
+        == CommandResult { stdout, stderr: "replayed {replayed} of 4 batches\n" }
+    }
+
+    expect succeed("status r").stdout == status
+    expect succeed("plan r --top 1 --by-line").stdout == succeed("plan r --top 1").stdout
+  })
+}

@@ -2,13 +2,14 @@
 import io
 import tasks
 import ./batches { Batch, Origin, describes, summarize, true_replay_widens }
+import ./breakdown { Breakdown, all_have_true_lines, has_true_lines }
 import ./figures { Figures, Query, are_exact }
 import ./ledger { Ledger, Refusal }
 import ./model { Model }
 import ./quotas { Quota }
 import ./replays { Search, widening_is_followed }
-import ./sampler { Drawn, are_line_totals, draws }
-import ./settings { Request }
+import ./sampler { Drawn, draws }
+import ./settings { Conflict, Request }
 import ./store { Contents, Settings }
 import ./tail { is_sorted_run, is_tail_kept, needs_replay }
 import ./widths { Width }
@@ -17,8 +18,9 @@ import ./years { Count, Index, Loss, Span, Year }
 pub type Run { pub readonly settings: Settings, pub readonly ledger: Ledger }
   claim @ledger.origin == @settings.origin and @ledger.years == @settings.years
 
-// What the user asks of a run: its `top` worst years, and a tail of each width.
-pub data Question { top: Count, tails: List<Width> }
+// What the user asks of a run: its `top` worst years, a tail of each width, and perhaps what each
+// line adds to those.
+pub data Question { top: Count, tails: List<Width>, by_line: Bool = false }
 
 // Whether `query` is this question, put to a run of this many years.
 spec fn Question.is_put_as(self, query: Query, years: Count) -> Bool {
@@ -27,7 +29,11 @@ spec fn Question.is_put_as(self, query: Query, years: Count) -> Bool {
     and every i, width in @tails { query.tail_sizes[i] == width.size(years) }
 }
 
-pub data Report { run: Run, figures: Figures, batches_replayed: Int }
+spec fn Question.needs_lines_of(self, batch: Batch) -> Bool {
+  @by_line and batch.line_totals is none
+}
+
+pub data Report { run: Run, figures: Figures, breakdown: Breakdown?, batches_replayed: Int }
 
 pub type Problem =
   | no_run
@@ -60,12 +66,6 @@ pub spec fn is_drawn_from(batch: Batch, model: Model) -> Bool {
       describes(batch, losses)
     }
   }
-}
-
-// Whether a batch's line totals, if it has them, are what the lines pay in its years.
-spec fn has_true_lines(batch: Batch, model: Model) -> Bool {
-  totals = batch.line_totals else return true
-  are_line_totals(totals, model, batch.origin.seed, range_list(batch.span.start, batch.span.end))
 }
 
 // Whether `losses` has the loss that the run's model and seed give each of its years.
@@ -308,10 +308,29 @@ pub fn report(path: Path, question: Question) -> Report {
   (folder, _lock) = store.lock(path)
   var run = open(folder)
   query = run.query(question)
+  if question.by_line { run.check_sampler() }
 
-  batches_replayed = run.replay(folder, query.depth())
+  // The tail's replays come first, since they add the line totals too.
+  var batches_replayed = run.replay(folder, query.depth())
+  if question.by_line { batches_replayed += run.add_line_totals(folder) }
+
   exact = figures.answer(run.ledger, query) else panic("the search left a batch in doubt")
-  Report { run, figures: exact, batches_replayed }
+  by_line = if question.by_line {
+    Breakdown.new(run.ledger, run.settings.model, query)
+  } else {
+    none
+  }
+
+  Report { run, figures: exact, breakdown: by_line, batches_replayed }
+}
+
+// Fails if this build would draw other years than the run's.
+fn Run.check_sampler(self) {
+  claim succeeds == (@settings.origin.model_version == sampler.model_version(@settings.model))
+
+  if @settings.origin.model_version != sampler.model_version(@settings.model) {
+    fail Conflict.other_sampler
+  }
 }
 
 // Replays and commits batches until the `size` worst years are kept. Returns how many it replayed.
@@ -390,23 +409,49 @@ fn Run.replay(edit self, folder: io.Folder, size: Count) -> Int {
   replayed.size
 }
 
-// Returns the batches whose ceilings don't rule them out. A report replays no others, and may
-// replay fewer, since each replay can raise the cutoff above more ceilings.
+// Replays and commits the batches that were saved without line totals. Returns how many there were.
+fn Run.add_line_totals(edit self, folder: io.Folder) -> Int {
+  var replayed = 0
+  for at in 0..@ledger.batches.size {
+    saved = @ledger.batches[at]
+    if saved.line_totals is not none { continue }
+
+    batch = @simulate(saved.span, Quota.exactly(saved.kept.size))
+    @ledger.widen(at, batch) catch why { fail Problem.replay_refused(store.batch_name(batch), why) }
+    as_cleanup(() => store.save_batch(folder, batch))
+    replayed += 1
+  }
+
+  replayed
+}
+
+// Returns the batches whose ceilings don't rule them out, or that lack line totals which the
+// question needs. A report replays no others, and may replay fewer, since each replay can raise the
+// cutoff above more ceilings.
 pub fn Run.batches_in_doubt(self, question: Question) -> List<Size> {
   claim every losses: List<Loss>, sorted: List<Year> {
     if succeeds and @ledger.agrees_with(losses) and is_sorted_run(sorted, losses) {
       depth = @query(question).depth()
-      result.is_empty() == is_tail_kept(@ledger, sorted, depth)
+      result.is_empty()
+          == (is_tail_kept(@ledger, sorted, depth)
+            and every batch in @ledger.batches { not question.needs_lines_of(batch) })
         and every at, batch in @ledger.batches {
-          if needs_replay(batch, sorted, depth) { result.has(at) }
+          if needs_replay(batch, sorted, depth) or question.needs_lines_of(batch) { result.has(at) }
         }
     }
   }
 
-  match tail.assess(@ledger, @query(question).depth()) {
-    :exact(_) => []
-    :in_doubt(positions) => positions
+  for_tail = match tail.assess(@ledger, @query(question).depth()) {
+    :exact(_) => Set<Size>()
+    :in_doubt(positions) => Set.of(positions)
   }
+
+  var listed = List<Size>()
+  for at, batch in @ledger.batches {
+    if for_tail.has(at) or (question.by_line and batch.line_totals is none) { listed.push(at) }
+  }
+
+  listed
 }
 
 // Puts a question in numbers of years, or fails if the run can't answer it.

@@ -15,6 +15,10 @@ fn small_run() -> Run {
   advance("r", Request { model: model.parse(example), years: 30, keep: 2 }).0
 }
 
+fn by_line(top: Count, tail: Count) -> Question {
+  Question { top, tails: [:years(tail)], by_line: true }
+}
+
 test "a replay that disagrees with its saved batch stops the report, and isn't saved" {
   batch = small_run().ledger.batches[0]
   altered = Batch { ..batch, total: batch.total + 1 }
@@ -43,6 +47,24 @@ test "a build that draws differently can report what was kept, but can't replay"
   store.save_batch(folder(), Batch { ..run.ledger.batches[0], origin })
   expect report("r", Question { top: 2, tails: [] }).figures.ranked == run.ledger.batches[0].kept
   expect report("r", whole_run) fails Problem.replay_refused(_, :other_version)
+  expect report("r", by_line(top: 1, tail: 1)) fails Conflict.other_sampler
+}
+
+test "a report by line draws its tails' years again and no others, and they have to agree" {
+  var batch = copy small_run().ledger.batches[0]
+  batch.kept[1].loss += each(-1, 1)
+  store.save_batch(folder(), batch)
+  expect report("r", by_line(top: 2, tail: 1)) succeeds
+  altered = batch.kept[1].index
+  expect report("r", by_line(top: 1, tail: 2)) fails sampler.OtherLoss { index: altered }
+}
+
+test "a replay for the line totals has to agree with its saved batch too" {
+  batch = small_run().ledger.batches[0]
+  altered = Batch { ..batch, total: batch.total + 1, line_totals: none }
+  store.save_batch(folder(), altered)
+  expect report("r", by_line(top: 1, tail: 1)) fails Problem.replay_refused(_, :not_repeated)
+  expect store.read(folder()).batches == [altered]
 }
 
 test "a run that was made too long can be cut back to what's committed" {

@@ -6,7 +6,7 @@ import parallel
 import random
 import sha256
 import ./model { Frequency, Line, Model, Severity }
-import ./years { Count, Index, Loss, Span, year_number }
+import ./years { Count, Index, Loss, Span, Year, year_number }
 
 // Raise this with any change here that gives a model different years.
 const revision = 1
@@ -23,6 +23,15 @@ pub data LossTooLarge { index: Index }
 pub LossTooLarge is Shown {
   fn text(self) -> LogLine {
     "the loss of year {year_number(@index)} is too large to count, so the model needs a limit"
+  }
+}
+
+// A year was drawn again, and didn't come out as it was saved.
+pub data OtherLoss { index: Index }
+
+pub OtherLoss is Shown {
+  fn text(self) -> LogLine {
+    "year {year_number(@index)} gave another loss when it was drawn again, so this build can't replay the run"
   }
 }
 
@@ -73,6 +82,8 @@ pub spec fn are_line_totals(totals: [i128], model: Model, seed: Int, indexes: [I
   }
 }
 
+pub spec fn indexes(years: [Year]) -> [Int] { years.map(year => year.index) }
+
 pub fn draw_span(model: Model, seed: Int, span: Span) -> Drawn {
   claim if succeeds {
     result.losses.size == span.size()
@@ -92,6 +103,20 @@ pub fn draw_span(model: Model, seed: Int, span: Span) -> Drawn {
   }
 
   draw_years(model, seed, span.size(), offset => span.start + offset)
+}
+
+// Draws kept years again, and returns what each line paid in them.
+pub fn redraw(model: Model, seed: Int, years: [Year]) -> List<i128> {
+  require not years.is_empty()
+  claim succeeds == every year in years { year.loss == year_loss(model, seed, year.index) }
+  claim if succeeds { are_line_totals(result, model, seed, indexes(years)) }
+
+  drawn = draw_years(model, seed, years.size, i => years[i].index)
+  for i, year in years {
+    if drawn.losses[i] != year.loss { fail OtherLoss { index: year.index } }
+  }
+
+  drawn.line_totals
 }
 
 // Draws `count` years, working on all cores.
