@@ -548,3 +548,128 @@ test "--by-line replays the batches without line totals once, and they keep thei
     expect succeed("plan r --top 1 --by-line").stdout == succeed("plan r --top 1").stdout
   })
 }
+
+// Rounds each line down, and then gives one unit at a time to the line that's owed the most.
+fn plain_averages(sums: [i128], years: Int) -> List<i128> {
+  var averages = sums.map(sum => sum / years)
+  while (2 * averages.sum() + 1) * years <= 2 * sums.sum() {
+    owed = List.filled_by(sums.size, at => sums[at] - averages[at] * years)
+    averages[owed.find(owed.max() else 0) else 0] += 1
+  }
+
+  averages
+}
+
+// The words of each row of the table by line, from drawing every claim and sorting every year.
+fn expected_lines(source: [u8], seed: Int, years: Int, sizes: [Int]) -> List<Text> {
+  parsed = model.parse(source)
+  claims = List.filled_by(years, index => plain.claims(parsed, seed, index))
+  ranked = plain.ranked(claims.map(year => year.sum(one => one.paid)))
+  means = plain_averages(plain.by_line(parsed, claims.flat_map(year => year)), years)
+
+  var expected: List<Text> = ["Tail Line Sum Average Mean Capital"]
+  for size in sizes {
+    sums = plain.by_line(parsed, ranked[..size].flat_map(year => claims[year.index]))
+    averages = plain_averages(sums, size)
+    for at, line in parsed.lines {
+      capital = averages[at] - means[at]
+      expected.push("{size} {line.name} {sums[at]} {averages[at]} {means[at]} {capital}")
+    }
+
+    (average, mean) = (averages.sum(), means.sum())
+    expected.push("{size} All lines {sums.sum()} {average} {mean} {average - mean}")
+  }
+
+  expected
+}
+
+fn last_table(report: Str) -> List<Text> {
+  all = rows(report)
+  copy all[1 + (all.find_last_where(row => row.is_empty()) else panic("it has two tables"))..]
+}
+
+type History = new_example | new_ties | old_example
+
+test "each report by line equals drawing every year by line, as the run grows" (
+  steps: Steps,
+  history: History,
+  any_seed: Int,
+  other_tail: u8,
+) with scenarios {
+  source = if history == :new_ties { ties.bytes } else { example }
+  seed = if history == :old_example { 1 } else { any_seed }
+  with_tool(() => {
+    write_file("m.json", source)
+    var years = 0
+    if history == :old_example {
+      write_old_run()
+      years = 82
+    }
+
+    for step in steps {
+      years += step.more_years
+      _ = succeed(
+        "run r --model m.json --seed={seed} --years {years} --batch-years {step.batch_years} --keep {step.keep}"
+      )
+      sizes = [1 + Int(step.wanted) % years, 1 + Int(other_tail) % years]
+      question = "report r --tail {sizes[0]} --tail {sizes[1]} --tail {sizes[0]}"
+      by_line = succeed("{question} --by-line").stdout
+      expect last_table(by_line)
+        == expected_lines(source, seed, years, [sizes[0], sizes[1], sizes[0]])
+      expect by_line.starts_with(succeed(question).stdout + "\n")
+    }
+  })
+}
+
+test "--by-line makes the plain report's replays, and no others in a new run" with scenarios {
+  top = each(1, 6, 7, 50)
+  with_tool(() => {
+    _ = succeed(start)
+    _ = succeed(start.replace(" r ", " twin "))
+    expect succeed("plan r --top {top} --by-line") == succeed("plan twin --top {top}")
+    expect succeed("report r --top {top} --by-line").stderr
+      == succeed("report twin --top {top}").stderr
+    for year in ["01", "41", "81"] {
+      expect contents("r/00000000000{year}.batch") == contents("twin/00000000000{year}.batch")
+    }
+  })
+}
+
+// In the old run, the first batch lacks only its line totals, and the second a year of this too.
+const old_report = "report r --top 1 --tail 5 --by-line"
+
+test "a batch that lacks both years and line totals is replayed just once" with scenarios {
+  with_tool(() => {
+    write_old_run()
+    expect succeed(old_report.replace("report", "plan")).stdout.contains("3 of 3 batches")
+    expect succeed(old_report).stderr == "replayed 3 of 3 batches\n"
+    expect succeed("status r").stdout.ends_with("with 38 kept\n")  // 34 by that replay, and 2 + 2.
+  })
+}
+
+test "whatever happens while line totals are added, they're right, and aren't added twice"
+    with scenarios {
+  with_tool(() => {
+    write_old_run()
+    outcome = simulate(() => run_command(old_report))
+    expected = expected_lines(example, 1, 82, [5])
+    if outcome.exit_code == 0 or not outcome.stdout.is_empty() {
+      expect last_table(outcome.stdout) == expected
+    }
+
+    left =
+      old_files.count(((name, file)) => name.ends_with(".batch") and contents("r/{name}") == file)
+    again = succeed(old_report)
+    expect last_table(again.stdout) == expected
+    expect again.stderr == "replayed {left} of 3 batches\n"
+  })
+}
+
+test "adding line totals and another command at once act as if one ran after the other"
+    with scenarios {
+  other = each(old_report, "run r --years 130", "report r --top 7")
+  with_tool(() => {
+    write_old_run()
+    check_concurrent(old_report, other, busy: ["another process"])
+  })
+}
