@@ -563,7 +563,7 @@ fn plain_averages(sums: [i128], years: Int) -> List<i128> {
 // The words of each row of the table by line, from drawing every claim and sorting every year.
 fn expected_lines(source: [u8], seed: Int, years: Int, sizes: [Int]) -> List<Text> {
   parsed = model.parse(source)
-  claims = List.filled_by(years, index => plain.claims(parsed, seed, index))
+  claims = List.filled_by(years, index => plain.claims_of(parsed, seed, index))
   ranked = plain.ranked(claims.map(year => year.sum(one => one.paid)))
   means = plain_averages(plain.by_line(parsed, claims.flat_map(year => year)), years)
 

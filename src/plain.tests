@@ -1,6 +1,7 @@
 // Helpers for tests, and the slow, obvious way to draw and rank years.
 import random
 import ./batches { Origin, summarize }
+import ./claims { Claim }
 import ./ledger { Ledger }
 import ./model { Model }
 import ./years { Loss, Span, Year }
@@ -42,12 +43,9 @@ pub fn ledger_of(losses: [Loss], batch_years: Int, keep: Int) -> Ledger {
 pub type BatchYears = Int where 1 <= it <= 9
 pub type Keep = Int where 0 <= it <= 4
 
-// `size` is a whole number, which may be too large for an Int.
-pub data Claim { line: Size, size: F64, paid: Loss }
-
 // Lists every claim of a year, without the sampler. The year's loss has to fit in an Int, and no
 // line may have more than 500 claims in an average year.
-pub fn claims(model: Model, seed: Int, index: Int) -> List<Claim> {
+pub fn claims_of(model: Model, seed: Int, index: Int) -> List<Claim> {
   var rng = random.stream(seed, index), all = List<Claim>()
   for at, line in model.lines {
     if line.claims_per_year == 0.0 { continue }

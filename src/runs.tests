@@ -32,7 +32,7 @@ test "a batch is saved with its line totals, and a replay has to give the same o
   alpine = run.settings.model
   totals = plain.by_line(
     alpine,
-    List.filled_by(30, i => plain.claims(alpine, 1, i)).flat_map(year => year),
+    List.filled_by(30, i => plain.claims_of(alpine, 1, i)).flat_map(year => year),
   )
   expect store.read(folder()).batches[0].line_totals == totals
 

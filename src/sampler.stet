@@ -5,6 +5,7 @@ import json
 import parallel
 import random
 import sha256
+import ./claims { Claim, Largest }
 import ./model { Frequency, Line, Model, Severity }
 import ./years { Count, Index, Loss, Span, Year, year_number }
 
@@ -42,8 +43,14 @@ pub data Drawn { losses: List<Loss>, line_totals: List<i128> }
 // years saves about the time that the line totals take.
 data Poisson { mean: Frequency, chance_of_none: F64 }
 
-// What a line paid in a year, and the year's random stream after that.
-data LineDraw { loss: Loss, rng: random.Rng }
+// One year in detail. `lines` is in the model's order, and `largest` has the largest claim first.
+pub data Opened { year: Year, lines: List<LineYear>, largest: List<Claim> }
+
+// `claims` counts those that paid nothing too.
+pub data LineYear { claims: Int, loss: Loss }
+
+// A line's claims and loss in a year, and the year's random stream after those.
+data LineDraw { claims: Int, loss: Loss, rng: random.Rng }
 
 // What the line at position `at` pays in a year. If that can't be counted, it's more than any Loss.
 pub spec fn line_loss(model: Model, seed: Int, index: Int, at: Int) -> Int {
@@ -167,12 +174,48 @@ pub fn add_by_line(edit totals: List<i128>, more: [i128]) {
 
 // Returns none if the line's loss is too large to count.
 inline fn draw_line(take rng: random.Rng, line: Line, count: Poisson) -> LineDraw? {
+  claims = draw_count(edit rng, count)
   var loss: Loss = 0
-  for _ in 0..draw_count(edit rng, count) {
+  for _ in 0..claims {
     loss = try loss.checked_add(try payment(line, draw_size(edit rng, line.severity)))
   }
 
-  LineDraw { loss, rng }
+  LineDraw { claims, loss, rng }
+}
+
+// Draws one year, and lists its `top` largest claims.
+pub fn open_year(model: Model, seed: Int, index: Index, top: Count) -> Opened {
+  var rng = random.stream(seed, index), total: Loss = 0
+  var lines = List<LineYear>(), largest = Largest.new(top)
+  for at, line in model.lines {
+    draw = list_line(rng, line, Poisson.new(line.claims_per_year), at, edit largest)
+      else fail LossTooLarge { index }
+    rng = draw.rng
+    total = total.checked_add(draw.loss) else fail LossTooLarge { index }
+    lines.push(LineYear { claims: draw.claims, loss: draw.loss })
+  }
+
+  Opened { year: Year { index, loss: total }, lines, largest: largest.ranked() }
+}
+
+// Like `draw_line`, and offers each claim to `largest`.
+fn list_line(
+  take rng: random.Rng,
+  line: Line,
+  count: Poisson,
+  at: Size,
+  edit largest: Largest,
+) -> LineDraw? {
+  claims = draw_count(edit rng, count)
+  var loss: Loss = 0
+  for _ in 0..claims {
+    size = draw_size(edit rng, line.severity)
+    paid = try payment(line, size)
+    loss = try loss.checked_add(paid)
+    largest.offer(Claim { line: at, size: size.round(), paid })
+  }
+
+  LineDraw { claims, loss, rng }
 }
 
 fn Poisson.new(mean: Frequency) -> Poisson { Poisson { mean, chance_of_none: (-mean).exp() } }

@@ -32,11 +32,32 @@ test "a year's loss doesn't depend on how the years are split" (seed: Int, cut: 
 test "a span's losses and line totals are those of its years' claims" (seed: Int) {
   alpine = model.parse(example)
   size = each(1, most_parts, most_parts + 1, 1001)
-  years = List.filled_by(size, offset => plain.claims(alpine, seed, 70 + offset))
+  years = List.filled_by(size, offset => plain.claims_of(alpine, seed, 70 + offset))
   expect draw_span(alpine, seed, Span { start: 70, end: 70 + size }) == Drawn {
     losses: years.map(year => year.sum(one => one.paid)),
     line_totals: plain.by_line(alpine, years.flat_map(year => year)),
   }
+}
+
+// The first and last lines' claims are often huge, and their limits make many payments tie.
+test "an opened year has the claims and the loss that a run gives it" (
+  seed: Int,
+  index: u32,
+  top: u8,
+) {
+  wild: Severity = :pareto(model.Pareto { minimum: 1.0, alpha: 0.01 })
+  alpine = model.parse(example)
+  capped = Line { name: "A", claims_per_year: 5.0, severity: wild, deductible: 100, limit: 1000 }
+  mixed = Model { ..alpine, lines: [capped] + alpine.lines + [capped] }
+
+  all = plain.claims_of(mixed, seed, index)
+  opened = open_year(mixed, seed, index, Int(top) + 1)
+  loss = draw_span(mixed, seed, Span { start: index, end: Int(index) + 1 }).losses[0]
+  expect opened.year == Year { index, loss } and loss == all.sum(one => one.paid)
+  expect opened.lines.map(line => i128(line.loss)) == plain.by_line(mixed, all)
+  for at, line in opened.lines { expect line.claims == all.count(one => one.line == at) }
+  expect opened.largest
+    == all.sorted_by(one => (-one.paid, -one.size, one.line)).first_items(Int(top) + 1)
 }
 
 test "a line's total may need more than 64 bits" {

@@ -1,0 +1,34 @@
+// A year's single claims, of which only the largest are held in memory.
+import ./years { Count, Loss }
+
+// `line` is a position in the model. `size` is before the deductible and the limit. It's a whole
+// number, but may be too large for an Int, or even infinite.
+pub data Claim { line: Size, size: F64, paid: Loss }
+
+// The larger payment ranks first, then the larger size, and then the earlier line.
+fn Claim.outranks(self, other: Claim) -> Bool {
+  if @paid != other.paid { return @paid > other.paid }
+  if @size != other.size { return @size > other.size }
+  @line < other.line
+}
+
+// The `top` largest of the claims that it was offered. The least of them is first in the heap.
+pub type Largest { top: Count, heap: Heap<Claim> }
+
+fn is_less(a: Claim, b: Claim) -> Bool { b.outranks(a) }
+
+pub fn Largest.new(top: Count) -> Largest { Largest { top, heap: Heap() } }
+
+pub fn Largest.offer(edit self, next: Claim) {
+  if @heap.size < @top {
+    @heap.push(next, is_less)
+  } else if @heap.peek() is some(least) and next.outranks(least) {
+    @heap.replace_first(next, is_less)
+  }
+}
+
+pub fn Largest.ranked(take self) -> List<Claim> {
+  var all = (take @heap).into_list()
+  all.sort_with((a, b) => a.outranks(b))
+  all
+}
