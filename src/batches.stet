@@ -48,6 +48,22 @@ pub spec fn Batch.discarded(self, year: Year) -> Bool {
   @span.start <= year.index < @span.end and not @kept.has(year)
 }
 
+// Whether one of the batch's years can have this loss, going by what was saved.
+pub fn Batch.allows(self, year: Year) -> Bool {
+  claim every losses: List<Loss> {
+    if describes(self, losses) and is_year_of(year, @span, losses) { result }
+  }
+
+  claim if result and is_distinct(@kept) {
+    every saved in @kept {
+      if saved.index == year.index { saved.loss == year.loss }
+    }
+  }
+
+  if @kept.first_where(saved => saved.index == year.index) is some(saved) { return saved == year }
+  if @ceiling?.index == year.index { @ceiling == year } else { is_under(year, @ceiling) }
+}
+
 pub fn is_under(year: Year, ceiling: Year?) -> Bool {
   claim result == (ceiling is some(highest) and (year == highest or highest.outranks(year)))
 

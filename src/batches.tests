@@ -40,3 +40,11 @@ test "a replay may add the line totals, but can't change them or keep fewer year
   expect not replay.widens(Batch { ..wider, line_totals: none })
   expect not Batch { ..wider, line_totals: each(none, [19, 5]) }.widens(replay)
 }
+
+test "a year that's drawn again has to fit what was saved" {
+  saved = summary([5, 9, 1, 7, 2], 1)
+  (index, least, most) = each((11, 9, 9), (13, 7, 7), (12, 0, 6), (14, 0, 7))
+  for loss in 0..=10 {
+    expect saved.allows(Year { index, loss }) == (least <= loss <= most)
+  }
+}

@@ -3,6 +3,7 @@ import unicode
 import ./breakdown { Breakdown }
 import ./model { Line }
 import ./runs { Question, Report, Run }
+import ./sampler { Opened }
 import ./years { Loss, year_number }
 
 // Enough of a model version for a person to tell two apart.
@@ -98,6 +99,32 @@ pub fn plan(run: Run, in_doubt: [Size]) -> Text {
   }
 
   "{summary}\n{columns(rows)}"
+}
+
+pub fn year(run: Run, opened: Opened) -> Text {
+  model = run.settings.model
+  var lines: List<List<Text>> = [["Line", "Claims", "Loss"]]
+  for at, line in opened.lines {
+    lines.push([model.lines[at].name, line.claims.with_commas(), line.loss.with_commas()])
+  }
+
+  number = year_number(opened.year.index).with_commas()
+  summary = heading(run)
+    + "Year {number}, with a loss of {model.currency} {opened.year.loss.with_commas()}\n"
+    + "\n{columns(lines)}"
+  if opened.largest.is_empty() { return summary }
+
+  var ranked: List<List<Text>> = [["Rank", "Line", "Size", "Paid"]]
+  for i, listed in opened.largest {
+    ranked.push([
+      (i + 1).with_commas(),
+      model.lines[listed.line].name,
+      if listed.size.to_int() is some(size) { size.with_commas() } else { "huge" },
+      listed.paid.with_commas(),
+    ])
+  }
+
+  "{summary}\n{columns(ranked)}"
 }
 
 fn columns(rows: [List<Text>]) -> Text {

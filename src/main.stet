@@ -11,7 +11,7 @@ import ./sampler
 import ./settings { Request }
 import ./store { BatchYears }
 import ./widths { Width }
-import ./years { Count, Index }
+import ./years { Count, Index, YearNumber }
 
 // A batch is saved only after the ledger has let it in, and files are written only after the
 // folder's lock was taken.
@@ -59,7 +59,8 @@ type Command =
   // print the worst years, after any replays that they need
   | report(folder: cli.File, TailOptions)
   | plan(folder: cli.File, TailOptions)  // list the batches that a report may replay
-  | status(folder: cli.File)             // show how far a run has come
+  | status(folder: cli.File)  // show how far a run has come
+  | year(folder: cli.File, number: YearNumber, YearOptions)  // show one year's lines and claims
 
 data RunOptions {
   model: cli.File?,          // the loss model, as JSON (needed for a new run)
@@ -76,9 +77,14 @@ data TailOptions {
   by_line: Bool,    // show what each line of business adds to the mean and to each tail
 }
 
+data YearOptions {
+  top: Count = 10,  // how many of the largest claims to list
+}
+
 Command is cli.Cli
 TailOptions is cli.Cli { tail as "--tail WIDTH" }
 RunOptions is cli.Cli
+YearOptions is cli.Cli
 
 const exit_failed = 1
 
@@ -143,6 +149,11 @@ fn plan(folder: Path, question: Question) -> Text {
   display.plan(saved, saved.batches_in_doubt(question))
 }
 
+fn year(folder: Path, number: YearNumber, top: Count) -> Text {
+  saved = runs.open(io.Folder.open_to_read(folder))
+  display.year(saved, saved.open_year(number, top))
+}
+
 fn perform(command: Command) {
   // A report is laid out from the answer to what the command line asked.
   claim before display.report(shown, answer) {
@@ -165,6 +176,7 @@ fn perform(command: Command) {
     :report(folder, options) => report(folder.path(), options.question())
     :plan(folder, options) => plan(folder.path(), options.question())
     :status(folder) => display.status(runs.open(io.Folder.open_to_read(folder.path())))
+    :year(folder, number, options) => year(folder.path(), number, options.top)
   }
 
   io.with_stdout(print => print(output))

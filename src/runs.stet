@@ -8,12 +8,12 @@ import ./ledger { Ledger, Refusal }
 import ./model { Model }
 import ./quotas { Quota }
 import ./replays { Search, widening_is_followed }
-import ./sampler { Drawn, draws }
+import ./sampler { Drawn, Opened, draws }
 import ./settings { Conflict, Request }
 import ./store { Contents, Settings }
 import ./tail { is_sorted_run, is_tail_kept, needs_replay }
 import ./widths { Width }
-import ./years { Count, Index, Loss, Span, Year }
+import ./years { Count, Index, Loss, Span, Year, YearNumber }
 
 pub type Run { pub readonly settings: Settings, pub readonly ledger: Ledger }
   claim @ledger.origin == @settings.origin and @ledger.years == @settings.years
@@ -39,6 +39,7 @@ pub type Problem =
   | no_run
   | interrupted
   | unfinished(done: Int, years: Count)
+  | not_committed(number: YearNumber)
   | too_short(last_year: Index)
   | too_wide(size: Count, years: Count)
   | refused(name: Text, why: Refusal)
@@ -50,6 +51,7 @@ pub Problem is Shown {
       :no_run => "there's no run in this folder"
       :interrupted => "stopped between batches, and the same command will carry on"
       :unfinished(done, years) => "only {done} of {years} years are committed, so finish with `run`"
+      :not_committed(number) => "year {number} isn't committed"
       :too_wide(size, years) => "a tail of {size} years is longer than the run, which has {years}"
       :too_short(last_year) =>
         "year {last_year} is committed already, so --years can't be less than that"
@@ -322,6 +324,18 @@ pub fn report(path: Path, question: Question) -> Report {
   }
 
   Report { run, figures: exact, breakdown: by_line, batches_replayed }
+}
+
+// Draws a committed year again, with its `top` largest claims. The run needn't be finished.
+pub fn Run.open_year(self, number: YearNumber, top: Count) -> Opened {
+  index = number - 1
+  batch = @ledger.batches.first_where(batch => batch.span.start <= index < batch.span.end)
+    else fail Problem.not_committed(number)
+  @check_sampler()
+
+  opened = sampler.open_year(@settings.model, @settings.origin.seed, index, top)
+  if not batch.allows(opened.year) { fail sampler.OtherLoss { index } }
+  opened
 }
 
 // Fails if this build would draw other years than the run's.

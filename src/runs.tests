@@ -48,6 +48,7 @@ test "a build that draws differently can report what was kept, but can't replay"
   expect report("r", Question { top: 2, tails: [] }).figures.ranked == run.ledger.batches[0].kept
   expect report("r", whole_run) fails Problem.replay_refused(_, :other_version)
   expect report("r", by_line(top: 1, tail: 1)) fails Conflict.other_sampler
+  expect open(folder()).open_year(1, 10) fails Conflict.other_sampler
 }
 
 test "a report by line draws its tails' years again and no others, and they have to agree" {
@@ -57,6 +58,15 @@ test "a report by line draws its tails' years again and no others, and they have
   expect report("r", by_line(top: 2, tail: 1)) succeeds
   altered = batch.kept[1].index
   expect report("r", by_line(top: 1, tail: 2)) fails sampler.OtherLoss { index: altered }
+}
+
+test "a kept year that gives another loss isn't opened" {
+  var batch = copy small_run().ledger.batches[0]
+  batch.kept[1].loss += each(-1, 1)
+  store.save_batch(folder(), batch)
+  altered = batch.kept[1].index
+  expect open(folder()).open_year(batch.kept[0].index + 1, 10).year == batch.kept[0]
+  expect open(folder()).open_year(altered + 1, 10) fails sampler.OtherLoss { index: altered }
 }
 
 test "a replay for the line totals has to agree with its saved batch too" {

@@ -18,7 +18,9 @@ pub fn Span.size(self) -> Count {
 }
 
 // People count years from 1.
-pub fn year_number(index: Index) -> Int { index + 1 }
+pub type YearNumber = Int where 1 <= it, "must be 1 or more"
+
+pub fn year_number(index: Index) -> YearNumber { index + 1 }
 
 pub data Year { index: Index, loss: Loss }
 
