@@ -3,6 +3,7 @@
 import json
 import os
 import subprocess
+import time
 from fractions import Fraction
 
 PROGRAM = os.environ["PROGRAM"]
@@ -74,3 +75,43 @@ command("run tied --model model.json --years 10000000")
 assert report("tied")[1][0][:2] == [100_000, 1_000_000]
 status = command("status tied").stdout
 assert int(status.replace(",", "").split()[-2]) < 150_000, status
+
+
+def last_table(text):
+    """Returns the rows of a command's last table, as words."""
+    return [row.split() for row in command(text).stdout.replace(",", "").split("\n\n")[-1].splitlines()[1:]]
+
+
+# A tail of the whole run is drawn again, while the means come from the batches, so there's no capital.
+flood = {"name": "Flood", "claims_per_year": 0.3, "severity": {"type": "pareto", "minimum": 10**6, "alpha": 1.2}}
+fire = {"name": "Fire", "claims_per_year": 4, "severity": {"type": "lognormal", "median": 10**5, "sigma": 1}}
+with open("model.json", "w") as file:
+    json.dump({"name": "Test", "currency": "CHF", "lines": [flood, fire] * 10}, file)
+
+command("run lines --model model.json --years 1000000 --batch-years 7001 --keep 20")
+by_line = last_table("report lines --tail 100% --tail 20 --by-line")
+assert [row[-1] for row in by_line[:21]] == ["0"] * 21
+
+_, tails, ranked, _ = report("lines --tail 100% --tail 20 --top 20")
+assert [[int(by_line[at][-3]), int(by_line[at][-4])] for at in [20, 41]] == [tail[2:] for tail in tails]
+
+# A tail's sum for each line is what the claims of its years paid.
+paid = [0, 0]
+for year, loss in ranked:
+    claims = last_table(f"year lines {year} --top 1000")
+    assert sum(int(row[3]) for row in claims) == loss
+    for _, name, _, amount in claims:
+        paid[name == "Fire"] += int(amount)
+assert paid == [sum(int(row[2]) for row in by_line[first:41:2]) for first in [21, 22]]
+
+# Holding 50 million claims would take over a gigabyte.
+write_model(50_000_000, limit=5_000_000)
+command("run crowded --model model.json --years 1")
+process = subprocess.Popen([PROGRAM, "year", "crowded", "1"], stdout=subprocess.PIPE, text=True)
+peak_kb = 0
+while process.poll() is None:
+    with open(f"/proc/{process.pid}/status") as file:
+        peak_kb = max([peak_kb] + [int(row.split()[1]) for row in file if row.startswith("VmHWM")])
+    time.sleep(0.01)
+assert process.returncode == 0 and process.stdout.read().count("5,000,000\n") == 10
+assert 0 < peak_kb < 100_000, peak_kb

@@ -66,12 +66,13 @@ signals = [signal.SIGKILL] * 5 + [signal.SIGTERM, signal.SIGINT, signal.SIGHUP]
 for number in signals:
     interrupt(run("rough"), number)
 
-# While a writer has the folder, another gives up, but the status can still be read.
+# While a writer has the folder, another gives up, but the status and a year can still be read.
 writer = start_and_wait_for_a_commit(run("rough"))
 try:
     writer.send_signal(signal.SIGSTOP)
     assert start(run("rough")).wait() == 75
     assert "years committed" in finish(["status", "rough"]).stdout
+    assert finish(["year", "rough", "7"]).stdout == finish(["year", "calm", "7"]).stdout
 finally:
     writer.kill()
     writer.communicate()
@@ -87,6 +88,8 @@ replayed = sum(size != before[name] for name, size in batch_sizes().items())
 report = finish(["report", "rough", *TAIL])
 assert report.stderr == f"replayed {200 - replayed} of 200 batches\n", report.stderr
 assert report.stdout == expected
+by_line = [finish(["report", folder, *TAIL, "--by-line"]).stdout for folder in ["rough", "calm"]]
+assert by_line[0] == by_line[1] and by_line[0].startswith(expected)
 assert len(os.listdir("rough")) == 201, "a killed process's file wasn't removed"
 
 # A link such as `latest` may be pointed at another run while the first is still being written.
