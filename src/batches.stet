@@ -48,6 +48,10 @@ pub spec fn Batch.discarded(self, year: Year) -> Bool {
   @span.start <= year.index < @span.end and not @kept.has(year)
 }
 
+pub spec fn Batch.is_same_but_for_lines(self, other: Batch) -> Bool {
+  self == Batch { ..other, line_totals: @line_totals }
+}
+
 // Whether one of the batch's years can have this loss, going by what was saved.
 pub fn Batch.allows(self, year: Year) -> Bool {
   claim every losses: List<Loss> {

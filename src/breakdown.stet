@@ -1,10 +1,10 @@
 // What each line of business adds to a run's mean and to its tails. The batches have the lines'
 // totals for the whole run, while a tail's years are drawn again.
 import ./batches { Batch }
-import ./figures { Figures, Query }
+import ./figures { Figures, Query, are_exact }
 import ./ledger { Ledger }
 import ./model { Model }
-import ./sampler { add_by_line, are_line_totals, indexes }
+import ./sampler { add_by_line, are_line_totals, draws, indexes, lines_add_up, year_loss }
 import ./splits { Split }
 import ./tail { is_sorted_run }
 import ./years { Count, Loss, Year }
@@ -53,6 +53,26 @@ pub spec fn Breakdown.adds_up_to(self, figures: Figures) -> Bool {
     }
 }
 
+pub proof fn exact_lines_add_up(
+  lines: Breakdown,
+  figures: Figures,
+  query: Query,
+  model: Model,
+  seed: Int,
+  losses: [Loss],
+  sorted: [Year],
+) {
+  require draws(model, seed, losses), is_sorted_run(sorted, losses)
+  require lines.is_exact(query, model, seed, sorted), are_exact(figures, query, losses, sorted)
+  claim lines.adds_up_to(figures)
+
+  lines_add_up(lines.run.sums, model, seed, range_list(0, sorted.size))
+  prove lines.run.sums.sum() == figures.total
+  prove every i, whole in figures.tails { lines.tails[i].sums.sum() == whole.sum } by {
+    lines_add_up(lines.tails[i].sums, model, seed, indexes(sorted[..query.tail_sizes[i]]))
+  }
+}
+
 // Breaks down a finished run that has kept the query's years.
 pub fn Breakdown.new(ledger: Ledger, model: Model, query: Query) -> Breakdown {
   proved require every batch in ledger.batches { batch.line_totals is not none }
@@ -65,6 +85,15 @@ pub fn Breakdown.new(ledger: Ledger, model: Model, query: Query) -> Breakdown {
     }
   }
 
+  // No year of a true run is refused when it's drawn again.
+  claim every losses: List<Loss>, sorted: List<Year> {
+    if ledger.records(losses)
+        and is_sorted_run(sorted, losses)
+        and draws(model, ledger.origin.seed, losses) {
+      succeeds
+    }
+  }
+
   :exact(worst) = tail.assess(ledger, query.depth()) else panic("the query's years are kept")
   Breakdown {
     run: Split.new(line_totals(ledger, model), ledger.years),
@@ -73,8 +102,23 @@ pub fn Breakdown.new(ledger: Ledger, model: Model, query: Query) -> Breakdown {
 }
 
 fn line_totals(ledger: Ledger, model: Model) -> List<i128> {
+  claim if ledger.is_finished() and all_have_true_lines(ledger, model) {
+    are_line_totals(result, model, ledger.origin.seed, range_list(0, ledger.years))
+  }
+
   var totals: List<i128> = List.filled(model.lines.size, 0)
-  for batch in ledger.batches {
+  for at, batch in ledger.batches {
+    invariant if ledger.is_finished() and all_have_true_lines(ledger, model) {
+      are_line_totals(
+        totals,
+        model,
+        ledger.origin.seed,
+        range_list(0, if at == 0 { 0 } else { ledger.batches[at - 1].span.end }),
+      )
+    }
+
+    spec start = if at == 0 { 0 } else { ledger.batches[at - 1].span.end }
+    prove if ledger.is_finished() { batch.span.start == start } by { prove ledger.counts(start) }
     add_by_line(edit totals, batch.line_totals else panic("every batch has its line totals"))
   }
 
@@ -84,8 +128,33 @@ fn line_totals(ledger: Ledger, model: Model) -> List<i128> {
 // Each tail is the start of any wider one. So going from the narrowest to the widest draws each of
 // their years just once, and none of the rest of `worst`.
 fn split_tails(model: Model, seed: Int, worst: [Year], sizes: [Count]) -> List<Split> {
+  require every size in sizes { size <= worst.size }
+  claim if succeeds {
+    result.size == sizes.size
+      and every i, size in sizes { is_split_of(result[i], model, seed, worst[..size]) }
+  }
+
+  // It succeeds just if each year of each tail gives its loss again, and draws no other year.
+  claim succeeds == every size in sizes, year in worst[..size] {
+    year.loss == year_loss(model, seed, year.index)
+  }
+
+  claim before sampler.redraw(_, _, years) {
+    any size in sizes {
+      every year in years { worst[..size].has(year) }
+    }
+  }
+
   var splits = Map<Count, Split>(), sums: List<i128> = List.filled(model.lines.size, 0), drawn = 0
-  for size in sizes.sorted() {
+  rising = sizes.sorted()
+  for k, size in rising {
+    invariant drawn == if k == 0 { 0 } else { rising[k - 1] }
+    invariant are_line_totals(sums, model, seed, indexes(worst[..drawn]))
+    invariant every year in worst[..drawn] { year.loss == year_loss(model, seed, year.index) }
+    invariant every done in rising[..k] {
+      splits.get(done) is some(split) and is_split_of(split, model, seed, worst[..done])
+    }
+
     if size > drawn {
       add_by_line(edit sums, sampler.redraw(model, seed, worst[drawn..size]))
     }

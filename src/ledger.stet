@@ -97,6 +97,11 @@ pub fn Ledger.widen(edit self, at: Size, take replay: Batch) {
   claim @batches
     == if succeeds { (old @batches).with_item_at(at, old replay) } else { old @batches }
 
+  // No year that was kept is lost, and nor are the line totals.
+  claim (old @batches)[at].kept.is_prefix_of(@batches[at].kept)
+  claim (old @batches)[at].line_totals is none
+    or @batches[at].line_totals == (old @batches)[at].line_totals
+
   // A true replay keeps the ledger true.
   claim every losses: List<Loss> {
     if (old self).records(losses) and describes(old replay, losses) { @records(losses) }

@@ -171,6 +171,13 @@ fn perform(command: Command) {
     }
   }
 
+  // And so is a year.
+  claim before display.year(shown, opened) {
+    command is :year(_, number, options) and any runs.Run.open_year(of, asked, top) returned given {
+      identical(of, shown) and asked == number and top == options.top and identical(given, opened)
+    }
+  }
+
   output = match command {
     :run(folder, options) => run(folder.path(), options)
     :report(folder, options) => report(folder.path(), options.question())

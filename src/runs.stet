@@ -13,7 +13,7 @@ import ./settings { Conflict, Request }
 import ./store { Contents, Settings }
 import ./tail { is_sorted_run, is_tail_kept, needs_replay }
 import ./widths { Width }
-import ./years { Count, Index, Loss, Span, Year, YearNumber }
+import ./years { Count, Index, Loss, Span, Year, YearNumber, is_distinct }
 
 pub type Run { pub readonly settings: Settings, pub readonly ledger: Ledger }
   claim @ledger.origin == @settings.origin and @ledger.years == @settings.years
@@ -80,6 +80,8 @@ spec fn Run.is_true(self, losses: [Loss], sorted: [Year]) -> Bool {
   @draws(losses) and @ledger.records(losses) and is_sorted_run(sorted, losses)
 }
 
+spec fn Run.has_true_lines(self) -> Bool { all_have_true_lines(@ledger, @settings.model) }
+
 // Whether every batch that was read from the disk is true of this model. It's all that the claims
 // below take on trust, and main.stet proves that every batch is true when it's saved.
 spec fn files_are_drawn_from(model: Model) -> Bool {
@@ -91,6 +93,10 @@ spec fn files_are_drawn_from(model: Model) -> Bool {
 // Whether every batch that has been simulated so far has been saved.
 spec fn is_all_committed(folder: io.Folder) -> Bool {
   after Run.simulate(_, _, _) returned batch { store.save_batch(folder, batch) returned _ }
+}
+
+spec fn Run.can_be_redrawn(self) -> Bool {
+  @settings.origin.model_version == sampler.model_version(@settings.model)
 }
 
 spec fn is_locked_at(folder: io.Folder, path: Path) -> Bool {
@@ -110,6 +116,8 @@ pub fn open(folder: io.Folder) -> Run {
       result.ledger.agrees_with(losses)
     }
   }
+
+  claim if succeeds and files_are_drawn_from(result.settings.model) { result.has_true_lines() }
 
   Contents { settings: saved, batches } = take store.read(folder)
   Run.new(saved else fail Problem.no_run, batches)
@@ -280,6 +288,29 @@ pub fn report(path: Path, question: Question) -> Report {
     }
   }
 
+  // So are the lines' figures, and they add up to those.
+  claim if succeeds { (result.breakdown is not none) == question.by_line }
+  claim every losses: List<Loss>, sorted: List<Year> {
+    if succeeds
+        and result.breakdown is some(lines)
+        and result.run.draws(losses)
+        and is_sorted_run(sorted, losses)
+        and files_are_drawn_from(result.run.settings.model) {
+      lines.adds_up_to(result.figures) and any query: Query {
+        question.is_put_as(query, result.run.settings.years)
+          and lines.is_exact(
+            query, result.run.settings.model, result.run.settings.origin.seed, sorted,
+          )
+      }
+    }
+  }
+
+  // A build that draws other years gives no lines, and a plain report does no work for them.
+  claim if succeeds and question.by_line { result.run.can_be_redrawn() }
+  claim if not question.by_line {
+    Run.add_line_totals never called and Breakdown.new never called
+  }
+
   // The model, the seed and the length are those of the run in this folder.
   claim if succeeds {
     any open(folder) returned saved {
@@ -323,11 +354,55 @@ pub fn report(path: Path, question: Question) -> Report {
     none
   }
 
+  prove every losses: List<Loss>, sorted: List<Year> {
+    if by_line is some(lines)
+        and run.draws(losses)
+        and is_sorted_run(sorted, losses)
+        and files_are_drawn_from(run.settings.model) {
+      lines.is_exact(query, run.settings.model, run.settings.origin.seed, sorted)
+        and lines.adds_up_to(exact)
+    }
+  } by {
+    prove run.ledger.records(losses) and run.has_true_lines()
+    if by_line is some(lines) {
+      breakdown.exact_lines_add_up(
+        lines, exact, query, run.settings.model, run.settings.origin.seed, losses, sorted,
+      )
+    }
+  }
+
   Report { run, figures: exact, breakdown: by_line, batches_replayed }
 }
 
 // Draws a committed year again, with its `top` largest claims. The run needn't be finished.
 pub fn Run.open_year(self, number: YearNumber, top: Count) -> Opened {
+  claim (fails Problem.not_committed(_)) == not @ledger.counts(number - 1)
+
+  // It's the year that was asked for, from a build that draws the run's own years.
+  claim if succeeds {
+    @can_be_redrawn() and result.is_year(@settings.model, @settings.origin.seed, number - 1)
+  }
+
+  // A kept year that comes out with another loss is refused.
+  claim every batch in @ledger.batches, kept in batch.kept {
+    if succeeds
+        and is_distinct(batch.kept)
+        and batch.span.start <= kept.index < batch.span.end
+        and kept.index == number - 1 {
+      result.year == kept
+    }
+  }
+
+  // No committed year of a true run is refused.
+  claim every losses: List<Loss> {
+    if @draws(losses)
+        and @ledger.agrees_with(losses)
+        and @can_be_redrawn()
+        and @ledger.counts(number - 1) {
+      succeeds
+    }
+  }
+
   index = number - 1
   batch = @ledger.batches.first_where(batch => batch.span.start <= index < batch.span.end)
     else fail Problem.not_committed(number)
@@ -340,7 +415,7 @@ pub fn Run.open_year(self, number: YearNumber, top: Count) -> Opened {
 
 // Fails if this build would draw other years than the run's.
 fn Run.check_sampler(self) {
-  claim succeeds == (@settings.origin.model_version == sampler.model_version(@settings.model))
+  claim succeeds == @can_be_redrawn()
 
   if @settings.origin.model_version != sampler.model_version(@settings.model) {
     fail Conflict.other_sampler
@@ -359,6 +434,8 @@ fn Run.replay(edit self, folder: io.Folder, size: Count) -> Int {
     }
   }
 
+  claim if succeeds and (old self).has_true_lines() { @has_true_lines() }
+
   // No batch is replayed unless it discarded one of those years.
   claim before Run.simulate(_, span, _) {
     every losses: List<Loss>, sorted: List<Year> {
@@ -376,8 +453,7 @@ fn Run.replay(edit self, folder: io.Folder, size: Count) -> Int {
 
   // The build that made a run never refuses a replay of it.
   claim every losses: List<Loss>, sorted: List<Year> {
-    if (old self).is_true(losses, sorted)
-        and @ledger.origin.model_version == sampler.model_version(@settings.model) {
+    if (old self).is_true(losses, sorted) and (old self).has_true_lines() and @can_be_redrawn() {
       never fails Problem.replay_refused(_, _)
     }
   }
@@ -386,6 +462,7 @@ fn Run.replay(edit self, folder: io.Folder, size: Count) -> Int {
   while search.next(@ledger) is some(replay) {
     invariant identical(@settings, old @settings) and search.size == size
     invariant is_all_committed(folder)
+    invariant if (old self).has_true_lines() { @has_true_lines() }
     invariant @ledger.batches.size == old @ledger.batches.size
     invariant every at, batch in old @ledger.batches {
       @ledger.batches[at].span == batch.span and batch.kept.is_prefix_of(@ledger.batches[at].kept)
@@ -401,7 +478,11 @@ fn Run.replay(edit self, folder: io.Folder, size: Count) -> Int {
     saved = @ledger.batches[replay.at]
     batch = @simulate(saved.span, replay.quota)
     prove every losses: List<Loss>, sorted: List<Year> {
-      if (old self).is_true(losses, sorted) and batch.origin == saved.origin { batch.widens(saved) }
+      if (old self).is_true(losses, sorted)
+          and (old self).has_true_lines()
+          and batch.origin == saved.origin {
+        batch.widens(saved)
+      }
     } by {
       true_replay_widens(batch, saved, losses)
     }
@@ -425,12 +506,57 @@ fn Run.replay(edit self, folder: io.Folder, size: Count) -> Int {
 
 // Replays and commits the batches that were saved without line totals. Returns how many there were.
 fn Run.add_line_totals(edit self, folder: io.Folder) -> Int {
+  claim identical(@settings, old @settings)
+
+  // Every batch then has its line totals, and nothing else about it has changed.
+  claim if succeeds {
+    @ledger.batches.size == old @ledger.batches.size and every at, batch in @ledger.batches {
+      batch.line_totals is not none and batch.is_same_but_for_lines((old @ledger).batches[at])
+    }
+  }
+
+  claim if succeeds and (old self).has_true_lines() { @has_true_lines() }
+
+  // No batch that has them is replayed, and each replay is committed before the next is begun.
+  claim before Run.simulate(_, span, _) {
+    is_all_committed(folder)
+      and any batch in old @ledger.batches { batch.span == span and batch.line_totals is none }
+  }
+
+  claim if succeeds { is_all_committed(folder) }
+
+  // The build that made a run never refuses these replays either.
+  claim every losses: List<Loss> {
+    if @draws(losses) and (old @ledger).agrees_with(losses) and @can_be_redrawn() {
+      never fails Problem.replay_refused(_, _)
+    }
+  }
+
   var replayed = 0
   for at in 0..@ledger.batches.size {
+    invariant identical(@settings, old @settings) and is_all_committed(folder)
+    invariant if (old self).has_true_lines() { @has_true_lines() }
+    invariant @ledger.batches.size == old @ledger.batches.size
+    invariant every i, batch in @ledger.batches {
+      if i < at {
+        batch.line_totals is not none and batch.is_same_but_for_lines((old @ledger).batches[i])
+      } else {
+        batch == (old @ledger).batches[i]
+      }
+    }
+
     saved = @ledger.batches[at]
     if saved.line_totals is not none { continue }
 
     batch = @simulate(saved.span, Quota.exactly(saved.kept.size))
+    prove every losses: List<Loss> {
+      if @draws(losses) and (old @ledger).agrees_with(losses) and batch.origin == saved.origin {
+        batch.widens(saved)
+      }
+    } by {
+      true_replay_widens(batch, saved, losses)
+    }
+
     @ledger.widen(at, batch) catch why { fail Problem.replay_refused(store.batch_name(batch), why) }
     as_cleanup(() => store.save_batch(folder, batch))
     replayed += 1
@@ -462,6 +588,13 @@ pub fn Run.batches_in_doubt(self, question: Question) -> List<Size> {
 
   var listed = List<Size>()
   for at, batch in @ledger.batches {
+    invariant every i in 0..at {
+      listed.has(i) == (for_tail.has(i) or question.needs_lines_of(@ledger.batches[i]))
+    }
+
+    invariant every i in listed { i < at }
+    invariant listed.is_empty() == every i in 0..at { not listed.has(i) }
+
     if for_tail.has(at) or (question.by_line and batch.line_totals is none) { listed.push(at) }
   }
 
@@ -494,6 +627,7 @@ fn Run.simulate(self, span: Span, quota: Quota) -> Batch {
   claim if succeeds {
     result.span == span
       and min(quota.least, span.size()) <= result.kept.size <= quota.most
+      and result.line_totals is not none
       and result.origin.seed == @settings.origin.seed
       and result.origin.model_version == sampler.model_version(@settings.model)
   }

@@ -1,5 +1,7 @@
 // Draws each year's loss from a model. Every year has a random stream of its own, so its loss
 // depends only on the model, the seed and its index, and not on batches, cores or restarts.
+part proofs/sampler
+
 import codec
 import json
 import parallel
@@ -52,44 +54,27 @@ pub data LineYear { claims: Int, loss: Loss }
 // A line's claims and loss in a year, and the year's random stream after those.
 data LineDraw { claims: Int, loss: Loss, rng: random.Rng }
 
-// What the line at position `at` pays in a year. If that can't be counted, it's more than any Loss.
-pub spec fn line_loss(model: Model, seed: Int, index: Int, at: Int) -> Int {
-  claim result >= 0
+// The years to draw.
+type Selection = all(Span) | listed([Year])
 
-  if line_draw(model, seed, index, at) is some(draw) { draw.loss } else { Int.max_value() + 1 }
-}
+fn Selection.size(self) -> Size {
+  claim result == @indexes().size
 
-// Each line takes up the year's random stream where the line before it left off.
-spec fn line_draw(model: Model, seed: Int, index: Int, at: Int) -> LineDraw? {
-  decreases at
-
-  line = try model.lines.get(at)
-  rng = if at > 0 {
-    (try line_draw(model, seed, index, at - 1)).rng
-  } else {
-    random.stream(try Int.of(seed), try Index.of(index))
-  }
-
-  draw_line(rng, line, Poisson.new(line.claims_per_year))
-}
-
-pub spec fn year_loss(model: Model, seed: Int, index: Int) -> Int {
-  range_list(0, model.lines.size).sum(at => line_loss(model, seed, index, at))
-}
-
-// Whether `losses` is the start of the one sequence of years that a model and a seed give.
-pub spec fn draws(model: Model, seed: Int, losses: [Loss]) -> Bool {
-  every index in 0..losses.size { losses[index] == year_loss(model, seed, index) }
-}
-
-// Whether `totals` has what each line pays in the years with these indexes.
-pub spec fn are_line_totals(totals: [i128], model: Model, seed: Int, indexes: [Int]) -> Bool {
-  totals.size == model.lines.size and every at, total in totals {
-    total == indexes.sum(index => line_loss(model, seed, index, at))
+  match self {
+    :all(span) => span.size()
+    :listed(years) => years.size
   }
 }
 
-pub spec fn indexes(years: [Year]) -> [Int] { years.map(year => year.index) }
+fn Selection.index_at(self, i: Size) -> Index {
+  require i < @size()
+  claim result == @indexes()[i]
+
+  match self {
+    :all(span) => span.start + i
+    :listed(years) => years[i].index
+  }
+}
 
 pub fn draw_span(model: Model, seed: Int, span: Span) -> Drawn {
   claim if succeeds {
@@ -109,7 +94,7 @@ pub fn draw_span(model: Model, seed: Int, span: Span) -> Drawn {
     }
   }
 
-  draw_years(model, seed, span.size(), offset => span.start + offset)
+  draw_years(model, seed, :all(span))
 }
 
 // Draws kept years again, and returns what each line paid in them.
@@ -118,7 +103,7 @@ pub fn redraw(model: Model, seed: Int, years: [Year]) -> List<i128> {
   claim succeeds == every year in years { year.loss == year_loss(model, seed, year.index) }
   claim if succeeds { are_line_totals(result, model, seed, indexes(years)) }
 
-  drawn = draw_years(model, seed, years.size, i => years[i].index)
+  drawn = draw_years(model, seed, :listed(years))
   for i, year in years {
     if drawn.losses[i] != year.loss { fail OtherLoss { index: year.index } }
   }
@@ -126,26 +111,65 @@ pub fn redraw(model: Model, seed: Int, years: [Year]) -> List<i128> {
   drawn.line_totals
 }
 
-// Draws `count` years, working on all cores.
-fn draw_years(model: Model, seed: Int, count: Count, index_at: pure fn(Int) -> Index) -> Drawn {
+// Draws the chosen years, working on all cores.
+fn draw_years(model: Model, seed: Int, chosen: Selection) -> Drawn {
+  claim if can_count(model, seed, chosen.indexes()) { succeeds }
+  claim if succeeds { result.is_of(model, seed, chosen.indexes()) }
+
   counts = model.lines.map(line => Poisson.new(line.claims_per_year))
-  part_size = count.ceil_div(most_parts)
-  parts = parallel.filled_by(count.ceil_div(part_size), k => {
-    var part = Drawn.new(model, min(part_size, count - k * part_size))
-    for i in k * part_size..min((k + 1) * part_size, count) {
-      part.add_year(model, counts, seed, index_at(i))
-    }
+  size = chosen.size()
+  parts = min(size, most_parts)
+  bounds = List.filled_by(parts + 1, k => k * size / parts)
+  prove every k in 0..parts { 0 <= bounds[k] <= bounds[k + 1] <= size }
+  prove bounds[0] == 0 and bounds[parts] == size
+  drawn =
+    parallel.filled_by(parts, k => draw_part(model, counts, seed, chosen, bounds[k], bounds[k + 1]))
 
-    part
-  })
+  var whole = Drawn.new(model, size)
+  for k, part in drawn {
+    invariant whole.is_of(model, seed, chosen.indexes()[..bounds[k]])
 
-  var whole = Drawn.new(model, count)
-  for part in parts {
+    prove draw_part(model, counts, seed, chosen, bounds[k], bounds[k + 1]) returns same
+      and same == part
+    prove part.is_of(model, seed, chosen.indexes()[bounds[k]..bounds[k + 1]])
+    spec before = whole
     whole.losses.extend(part.losses)
     add_by_line(edit whole.line_totals, part.line_totals)
+    proof totals_join(
+      before.line_totals,
+      part.line_totals,
+      whole.line_totals,
+      model,
+      seed,
+      chosen.indexes()[..bounds[k]],
+      chosen.indexes()[bounds[k]..bounds[k + 1]],
+    )
   }
 
   whole
+}
+
+fn draw_part(
+  model: Model,
+  counts: [Poisson],
+  seed: Int,
+  chosen: Selection,
+  start: Int,
+  end: Int,
+) -> Drawn {
+  require 0 <= start <= end <= chosen.size()
+  proved require are_counts_of(counts, model)
+  claim succeeds == can_count(model, seed, chosen.indexes()[start..end])
+  claim if succeeds { result.is_of(model, seed, chosen.indexes()[start..end]) }
+
+  var part = Drawn.new(model, end - start)
+  for i in start..end {
+    invariant part.is_of(model, seed, chosen.indexes()[start..i])
+
+    part.losses.push(draw_year(model, counts, seed, chosen.index_at(i), edit part.line_totals))
+  }
+
+  part
 }
 
 fn Drawn.new(model: Model, room: Size) -> Drawn {
@@ -154,20 +178,45 @@ fn Drawn.new(model: Model, room: Size) -> Drawn {
   Drawn { losses, line_totals: List.filled(model.lines.size, 0) }
 }
 
-fn Drawn.add_year(edit self, model: Model, counts: [Poisson], seed: Int, index: Index) {
-  var rng = random.stream(seed, index), total: Loss = 0
-  for at, line in model.lines {
-    draw = draw_line(rng, line, counts[at]) else fail LossTooLarge { index }
-    rng = draw.rng
-    total = total.checked_add(draw.loss) else fail LossTooLarge { index }
-    if draw.loss > 0 { @line_totals[at] += draw.loss }
+// Returns a year's loss, and adds each line's part of it to `totals`.
+fn draw_year(
+  model: Model,
+  counts: [Poisson],
+  seed: Int,
+  index: Index,
+  edit totals: List<i128>,
+) -> Loss {
+  proved require are_counts_of(counts, model) and totals.size == model.lines.size
+  claim succeeds == (year_loss(model, seed, index) <= Int.max_value())
+  claim if succeeds {
+    result == year_loss(model, seed, index)
+      and totals.size == old totals.size
+      and every at, total in totals {
+        total == (old totals)[at] + line_loss(model, seed, index, at)
+      }
   }
 
-  @losses.push(total)
+  var rng = random.stream(seed, index), loss: Loss = 0
+  for at, line in model.lines {
+    invariant stream_before(model, seed, index, at) is some(stream) and identical(stream, rng)
+    invariant loss == range_list(0, at).sum(each_at => line_loss(model, seed, index, each_at))
+    invariant totals.size == old totals.size and every i, total in totals {
+      total == (old totals)[i] + if i < at { line_loss(model, seed, index, i) } else { 0 }
+    }
+
+    draw = draw_line(rng, line, counts[at]) else fail LossTooLarge { index }
+    rng = draw.rng
+    loss = loss.checked_add(draw.loss) else fail LossTooLarge { index }
+    if draw.loss > 0 { totals[at] += draw.loss }
+  }
+
+  loss
 }
 
 pub fn add_by_line(edit totals: List<i128>, more: [i128]) {
   require totals.size == more.size
+  claim totals.size == more.size
+    and every at, total in totals { total == (old totals)[at] + more[at] }
 
   for at, amount in more { totals[at] += amount }
 }
@@ -185,9 +234,26 @@ inline fn draw_line(take rng: random.Rng, line: Line, count: Poisson) -> LineDra
 
 // Draws one year, and lists its `top` largest claims.
 pub fn open_year(model: Model, seed: Int, index: Index, top: Count) -> Opened {
+  claim succeeds == (year_loss(model, seed, index) <= Int.max_value())
+  claim if succeeds { result.is_year(model, seed, index) }
+
+  // If there's room to list all of the year's claims, they add up to its loss.
+  claim if succeeds {
+    claims = result.lines.sum(line => line.claims)
+    result.largest.size == min(top, claims)
+      and (claims > top or result.largest.sum(listed => listed.paid) == result.year.loss)
+  }
+
   var rng = random.stream(seed, index), total: Loss = 0
   var lines = List<LineYear>(), largest = Largest.new(top)
   for at, line in model.lines {
+    invariant stream_before(model, seed, index, at) is some(stream) and identical(stream, rng)
+    invariant total == range_list(0, at).sum(each_at => line_loss(model, seed, index, each_at))
+    invariant total == lines.sum(done => done.loss) and lines.size == at
+    invariant every i, done in lines { done.loss == line_loss(model, seed, index, i) }
+    invariant largest.top == top and largest.size() == min(top, lines.sum(done => done.claims))
+    invariant lines.sum(done => done.claims) > top or largest.paid() == total
+
     draw = list_line(rng, line, Poisson.new(line.claims_per_year), at, edit largest)
       else fail LossTooLarge { index }
     rng = draw.rng
@@ -206,9 +272,16 @@ fn list_line(
   at: Size,
   edit largest: Largest,
 ) -> LineDraw? {
+  claim same as draw_line except [largest]
+  claim if result is some(draw) {
+    draw.claims >= 0 and largest.took(old largest, draw.claims, draw.loss)
+  }
+
   claims = draw_count(edit rng, count)
   var loss: Loss = 0
-  for _ in 0..claims {
+  for done in 0..claims {
+    invariant largest.took(old largest, done, loss)
+
     size = draw_size(edit rng, line.severity)
     paid = try payment(line, size)
     loss = try loss.checked_add(paid)

@@ -34,6 +34,10 @@ pub fn assess(ledger: Ledger, size: Count) -> Assessment {
     }
   }
 
+  claim if result is :in_doubt(positions) {
+    every at in positions { at < ledger.batches.size }
+  }
+
   // A batch is passed over only if its ceiling ranks below the whole tail.
   claim if result is :exact(worst) {
     every batch in ledger.batches, year in worst {
@@ -113,6 +117,7 @@ fn kept_years(ledger: Ledger) -> List<Year> {
 // `cutoff` is the last year of the tail going by the kept years, or none if too few were kept.
 fn batches_in_doubt(batches: [Batch], cutoff: Year?) -> List<Size> {
   claim every at in 0..batches.size { result.has(at) == not is_irrelevant(batches[at], cutoff) }
+  claim every at in result { at < batches.size }
   claim result.is_empty() == every batch in batches { is_irrelevant(batch, cutoff) }
 
   var in_doubt = List<Size>()
