@@ -66,6 +66,8 @@ pub proof fn exact_lines_add_up(
   require lines.is_exact(query, model, seed, sorted), are_exact(figures, query, losses, sorted)
   claim lines.adds_up_to(figures)
 
+  // The sums agree since a table's rows add up to what its columns do, and so the averages agree
+  // too.
   lines_add_up(lines.run.sums, model, seed, range_list(0, sorted.size))
   prove lines.run.sums.sum() == figures.total
   prove every i, whole in figures.tails { lines.tails[i].sums.sum() == whole.sum } by {

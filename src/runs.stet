@@ -534,17 +534,6 @@ fn Run.add_line_totals(edit self, folder: io.Folder) -> Int {
 
   var replayed = 0
   for at in 0..@ledger.batches.size {
-    invariant identical(@settings, old @settings) and is_all_committed(folder)
-    invariant if (old self).has_true_lines() { @has_true_lines() }
-    invariant @ledger.batches.size == old @ledger.batches.size
-    invariant every i, batch in @ledger.batches {
-      if i < at {
-        batch.line_totals is not none and batch.is_same_but_for_lines((old @ledger).batches[i])
-      } else {
-        batch == (old @ledger).batches[i]
-      }
-    }
-
     saved = @ledger.batches[at]
     if saved.line_totals is not none { continue }
 

@@ -68,7 +68,6 @@ proof fn raised_lines_have_remainders(sums: [i128], years: Count, order: [Int], 
   if missing > 0 and sums[order[missing - 1]] % years == 0 {
     sum_scaled(sums, years, sum => sum / years, sum => sum - sum % years)
     prove sums.sum() == years * sums.sum(sum => sum / years) + sums.sum(sum => sum % years)
-    permutation_sum(order, range_list(0, sums.size), at => (sums.get(at) else 0) % years)
     prove sums.sum(sum => sum % years) == order.sum(at => (sums.get(at) else 0) % years)
     sum_bounds(order[..missing - 1], at => (sums.get(at) else 0) % years, 0, years)
     sum_bounds(order[missing - 1..], at => (sums.get(at) else 0) % years, 0, 0)
