@@ -204,6 +204,8 @@ fn draw_year(
       total == (old totals)[i] + if i < at { line_loss(model, seed, index, i) } else { 0 }
     }
 
+    // A line that can't have claims draws nothing, and passing over it here is quicker.
+    if counts[at].mean == 0.0 { continue }
     draw = draw_line(rng, line, counts[at]) else fail LossTooLarge { index }
     rng = draw.rng
     loss = loss.checked_add(draw.loss) else fail LossTooLarge { index }
@@ -223,6 +225,10 @@ pub fn add_by_line(edit totals: List<i128>, more: [i128]) {
 
 // Returns none if the line's loss is too large to count.
 inline fn draw_line(take rng: random.Rng, line: Line, count: Poisson) -> LineDraw? {
+  claim if count.mean == 0.0 {
+    result is some(draw) and draw.loss == 0 and identical(draw.rng, old rng)
+  }
+
   claims = draw_count(edit rng, count)
   var loss: Loss = 0
   for _ in 0..claims {

@@ -135,6 +135,15 @@ test "a line with no claims costs nothing" {
     .all(loss => loss == 0)
 }
 
+test "nor does it change what the other lines draw" {
+  alpine = model.parse(example)
+  idle = one_line(0.0, fixed(9)).lines
+  span = Span { start: 0, end: 50 }
+  drawn = draw_span(alpine, 1, span)
+  expect draw_span(Model { ..alpine, lines: idle + alpine.lines }, 1, span)
+    == Drawn { ..drawn, line_totals: [0] + drawn.line_totals }
+}
+
 test "lognormal and Pareto sizes have the right quantiles" {
   lognormal = sizes(:lognormal(model.Lognormal { median: 100.0, sigma: 0.5 }))
   expect is_likely(lognormal.count(size => size > 100.0), 0.5)
