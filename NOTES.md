@@ -42,7 +42,8 @@
 - Any change to a model's contents makes a new version, even to a name. Spacing and the order of an
   object's fields don't.
 - A build whose random draws differ gives the same model a new version too. It can report from an
-  older run's kept years, but can't resume, extend or replay that run, or give `--by-line` or `year`.
+  older run's kept years, but can't resume, extend or replay that run, or draw its years for
+  `report --by-line` or `year`.
 - A run keeps a copy of its model. If `--model` is left out, later edits to the file have no effect.
 - `--batch-years` and `--keep` can change from one `run` to the next, and apply only to new batches.
 - `--years` can be lowered, but not below the last committed year.

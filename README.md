@@ -1,9 +1,9 @@
 # worst-years
 
 Simulates millions of years of insurance claims, and reports the worst of them exactly, without
-storing the rest. Each batch of years is saved as its total, its worst years and a *ceiling*: the
-worst year that it discarded. When a longer run or a wider tail needs more than was kept, the
-ceilings show which batches to replay.
+storing the rest. Each batch of years is saved as its total, each line's total, its worst years and
+a *ceiling*: the worst year that it discarded. When a longer run or a wider tail needs more than was
+kept, the ceilings show which batches to replay.
 
 ## Running it
 
@@ -38,13 +38,50 @@ shortfall. To go further:
 `run` also takes `--seed`, `--batch-years` (100,000) and `--keep` (1,200 years of each batch). The
 last two trade disk space against replays, and never change a figure.
 
+**What makes the worst years.** `report data/alpine --tail 1% --by-line` adds this table:
+
+```text
+Tail             Line                 Sum      Average        Mean      Capital
+  1%      Large fires     993,018,637,052    9,930,186   9,295,069      635,117
+  1%             Hail   1,792,324,459,118   17,923,245   5,901,011   12,022,234
+  1%            Flood  31,878,857,908,375  318,788,579   9,098,172  309,690,407
+  1%  Earthquake bond   4,998,750,000,000   49,987,500     499,875   49,487,625
+  1%        All lines  39,662,951,004,545  396,629,510  24,794,127  371,835,383
+```
+
+*Sum* and *Average* are over the tail's years, and *Mean* is over all years. *Capital* is Average
+minus Mean, and may be negative. `year data/alpine 7012249 --top 3` opens any committed year:
+
+```text
+Alpine property 2027, version ed6bd3c2dcfb, seed 1
+Year 7,012,249, with a loss of CHF 11,091,109,935
+
+           Line  Claims            Loss
+    Large fires       5      14,119,503
+           Hail       1  11,076,990,432
+          Flood       0               0
+Earthquake bond       0               0
+
+Rank         Line            Size            Paid
+   1         Hail  11,076,990,432  11,076,990,432
+   2  Large fires       6,683,007       6,583,007
+   3  Large fires       3,902,105       3,802,105
+```
+
+*Size* is before the deductible and the limit, and shows as `huge` above 2^63 - 1.
+
+**Older folders** still open, resume and extend. Their batches have no line totals, so the first
+`--by-line` replays each of them once, and `plan --by-line` lists them. Don't go back to an older
+release afterwards, since it takes any batch that this one has saved for a damaged one.
+
 **Stopping.** After a kill or a power cut, give the same command again. At most the batch in hand is
 lost, and after Ctrl-C, SIGTERM or SIGHUP that gets 10 seconds to be committed. Only one `run` or
-`report` works on a folder at a time, while `status` and `plan` can look at any time. The exit code
-is 1 for a failure, 2 for a bad command line, and 75 if the folder stays busy for 3 seconds.
+`report` works on a folder at a time, while `status`, `plan` and `year` can look at any time. The
+exit code is 1 for a failure, 2 for a bad command line, and 75 if the folder stays busy for 3 seconds.
 
 **Size.** It uses every core, or as many as `STET_CORES` says. On four, a billion years of the
 example take 52 seconds and 118 MB of disk, and the report takes 2 seconds and 570 MB of memory.
+`--by-line` adds about a second.
 
 ## The model
 
@@ -63,8 +100,8 @@ Each claim is rounded to a whole currency unit, and all sums from there on are e
 
 ## How sure the figures are
 
-A batch is *true* if its total and its kept years are those that the model and the seed give, and its
-ceiling is the worst year that it discarded.
+A batch is *true* if its total, its kept years and any line totals are those that the model and the
+seed give, and its ceiling is the worst year that it discarded.
 
 **Proved,** for all inputs:
 - A year's loss depends only on the model, the seed and its number, and not on the batch it's in.
@@ -77,25 +114,36 @@ ceiling is the worst year that it discarded.
   Resuming with a model whose version differs, or with another seed, is refused.
 - `run` doesn't simulate again the years of a batch that it found in the folder, and succeeds only
   once it has every year. A run that lacks a year gets no report.
-- Each new batch or replay is saved before the next is begun.
+- Each new batch or replay is saved before the next is begun. A replay loses none of the batch's
+  kept years.
+- `year` shows the loss that a run gives that year, and each line's part of it. The lines add up to
+  the loss, and so do the claims when `--top` has room for them all. It calls a year uncommitted just
+  when no batch that was found has it.
+- `year` and `report --by-line` give no figures if this build gives the model another version.
 
 **Proved, if the batches that are read from the folder are true:**
 - A report has the tails and the `--top` that were asked for. Its ranked losses, thresholds, sums,
   averages and mean equal those from drawing, adding up and sorting every year.
-- A batch is replayed only if it discarded a year that the report needs. After the replays, every
-  ceiling ranks below those years, and the report has its figures.
-- The build that made a run never refuses a replay of it.
+- Each line's sums equal those from drawing every year by line and sorting the years by their whole
+  loss. Its averages and mean are rounded as NOTES.md says, and are less than a unit off. The lines
+  add up to the report's sum, average and mean.
+- A batch is replayed only if it discarded a year that the report needs, or has no line totals for
+  `--by-line`. After the replays, every ceiling ranks below those years, and the report has its
+  figures.
+- The build that made a run never refuses a replay of it, or a year that it draws again.
 - `plan` lists every batch that a report would replay, and lists none if no replay is needed.
 
 **Where the proofs stop.** They begin at the parsed command line and model, and end at the figures,
-before those are laid out. They take the drawing of a single year as given. They suppose that a file
-still holds what was saved, and that two models with one version (a SHA-256 hash) give the same
-years. They don't say that a command ends, or that it never panics.
+before those are laid out, which is when Capital and "All lines" are worked out. They take the
+drawing of one line's claims in one year as given. They suppose that a file still holds what was
+saved, and that two models with one version (a SHA-256 hash) give the same years. They don't say
+that a command ends, or that it never panics.
 
 **Checked on every call,** in case a file isn't true:
 - Each file that's read must match its checksum. One that was forged along with its checksum can
   give a wrong report, or a panic.
-- A replay must give the total, the kept years and the ceiling that were saved.
+- A replay must give the totals, the kept years and the ceiling that were saved.
+- A kept year that's drawn again must give the loss that was saved.
 - Before a report is printed, every batch's ceiling must rank below the tail.
 
 **Only tested:**
@@ -107,7 +155,11 @@ years. They don't say that a command ends, or that it never panics.
   that the lock is held for as long as a command writes, and that `status` can look meanwhile.
 - That a replay keeps little more than the tail needs, and that two replays of a batch are enough
   for a report.
+- That older folders open, that a batch's line totals are added only once, and that `--by-line`
+  draws no years again but its tails'.
+- Which claims `year` lists, their sizes and their order, its memory, that it writes nothing, and
+  that it works on a busy run.
 - Reading the command line and the model, the defaults, and the printing. Whole reports are compared
-  with a plain sort of up to a million years.
+  with a plain sort of up to a million years, and tables by line with a plain draw of small runs.
 
-[NOTES.md](NOTES.md) has the open questions and the smaller rules.
+[NOTES.md](NOTES.md) has an open question and the smaller rules.
