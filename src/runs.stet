@@ -383,6 +383,12 @@ pub fn Run.open_year(self, number: YearNumber, top: Count) -> Opened {
     @can_be_redrawn() and result.is_year(@settings.model, @settings.origin.seed, number - 1)
   }
 
+  claim if succeeds {
+    any sampler.open_year(_, _, _, listed) returned drawn {
+      listed == top and identical(drawn, result)
+    }
+  }
+
   // A kept year that comes out with another loss is refused.
   claim every batch in @ledger.batches, kept in batch.kept {
     if succeeds
