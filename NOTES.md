@@ -2,13 +2,16 @@
 
 ## Open questions about the spec
 
-- **How do two `huge` claims that paid the same rank?** `huge` is taken to be only how a size is
-  shown, so the larger claim ranks first, even if its line is the later one. Sizes beyond a float's
-  range (about 10^308) are equal.
+- **What should `report --so-far` do when the kept years aren't enough?** It may replay no batch, and
+  a tail taken from the kept years alone would then be too low, which rule 1 forbids. So it exits with
+  1 and prints no figures. That includes a `--top` that's longer than the years so far, which lists
+  them all only if all were kept. The other way to keep rule 1 is to replay in memory, which would
+  take cores from the run.
 
 ## Rules that must always hold
 
-1. My ranked losses and tail averages are the ones I'd get by sorting every simulated year.
+1. My ranked losses and tail averages are the ones I'd get by sorting every simulated year. For
+   an early look (`report --so-far`), that's every year before the first that isn't committed.
 2. A batch is left out of a replay only if its saved ceiling proves that it can't matter.
 3. No year is counted twice or left out, however often the program is killed.
 4. Batches from different model versions, or different seeds, are never combined.
@@ -25,6 +28,8 @@
 11. A replay never leaves a batch with fewer kept years.
 12. I get no figures from years that are drawn again, if this build can't replay the run or a kept
     year comes out with another loss.
+13. An early look never changes my folder, never waits for my run, and never makes my run wait.
+14. The figures of an unfinished run are always marked "so far".
 
 ## Other rules that a user would notice
 
@@ -39,6 +44,8 @@
 - Beyond its replays, `--by-line` draws only the years of its tails again, and not the rest of `--top`.
 - `year` ranks claims by what was paid, then by size, and then the earlier line first. It also refuses
   a discarded year that doesn't fit its batch's ceiling. It needs no lock, and writes nothing.
+- Of two `huge` claims that paid the same, the larger ranks first. Sizes beyond a float's range (about
+  10^308) are equal.
 - Any change to a model's contents makes a new version, even to a name. Spacing and the order of an
   object's fields don't.
 - A build whose random draws differ gives the same model a new version too. It can report from an
@@ -47,8 +54,12 @@
 - A run keeps a copy of its model. If `--model` is left out, later edits to the file have no effect.
 - `--batch-years` and `--keep` can change from one `run` to the next, and apply only to new batches.
 - `--years` can be lowered, but not below the last committed year.
-- `report` and `plan` refuse an unfinished run, and a tail that's longer than the run. A `--top`
-  that's longer lists every year.
+- Without `--so-far`, `report` and `plan` refuse an unfinished run, and a tail that's longer than the
+  run. A `--top` that's longer lists every year.
+- `--so-far` refuses a question that needs a replay, even on a finished run: one that reaches a
+  discarded year, or `--by-line` when a batch of the years so far has no line totals.
+- Batches after the first uncommitted year play no part in an early look's figures.
+- Rule 14 is about reports. `year` has no mark, since a committed year's figures are final.
 - A replay keeps the batch's expected share of the tail, plus a quarter and 32 more years. If more
   of its years are sure to be in the tail, as happens with ties, it keeps those and up to 32 more. A
   batch may be replayed twice for a report, and more often only by a freak of chance.
