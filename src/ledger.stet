@@ -136,6 +136,23 @@ pub fn Ledger.gaps(self) -> List<Span> {
   gaps
 }
 
+// Cuts the run short at its first year that isn't committed, which leaves a finished run. Returns
+// none if that's year 1.
+pub fn Ledger.so_far(take self) -> Ledger? {
+  claim (result is none) == not (old self).counts(0)
+  claim if result is some(cut) {
+    cut.origin == old @origin
+      and cut.is_finished()
+      and not (old self).counts(cut.years)
+      and every batch in cut.batches { (old @batches).has(batch) }
+  }
+
+  years = try Count.of(@gaps().first()?.start else @years)
+  @batches.retain(batch => batch.span.end <= years)
+  @years = years
+  self
+}
+
 pub fn Ledger.years_done(self) -> Int { @batches.sum(batch => batch.span.size()) }
 
 // Returns the sum of all the losses so far.

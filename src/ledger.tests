@@ -30,6 +30,23 @@ test "in whatever order batches come, each year is counted at most once" (
   }
 }
 
+test "the years so far end at the first gap, whatever is committed after it" {
+  spans: List<(Index, Index)> = [(0, 1), (1, 4), (4, 6), (6, 7)]
+  is_committed = spans.map(_ => each(true, false))
+  var ledger = Ledger.new(origin, each(7, 8))
+  for i, (start, end) in spans {
+    if is_committed[i] { ledger.add(batch(start, end)) }
+  }
+
+  unbroken = is_committed.find(false) else spans.size
+  if ledger.so_far() is some(cut) {
+    expect cut.years == spans[unbroken - 1].1
+    expect cut.batches == ledger.batches[..unbroken]
+  } else {
+    expect unbroken == 0
+  }
+}
+
 test "a batch from another model version or seed is refused" {
   var ledger = Ledger.new(origin, 10)
   expect ledger.add(Batch {
