@@ -45,13 +45,19 @@ pub fn report(question: Question, report: Report) -> Text {
     ])
   }
 
-  years = report.run.ledger.years.with_noun("year", "years")
+  years = years_covered(report)
   text = heading(report.run)
     + "{years}, with a mean loss of {report.run.settings.model.currency} {figures.mean.with_commas()}\n"
     + "\n{columns(tails)}\n{columns(ranked)}"
 
   by_line = report.breakdown else return text
   "{text}\n{lines_table(question, report.run.settings.model.lines, by_line)}"
+}
+
+fn years_covered(report: Report) -> Text {
+  years = report.run.ledger.years
+  full_years = report.so_far_of else return years.with_noun("year", "years")
+  "{years.with_commas()} of {full_years.with_noun("year", "years")} so far"
 }
 
 fn lines_table(question: Question, lines: [Line], by_line: Breakdown) -> Text {

@@ -57,7 +57,7 @@ claim never uses files except [files.read, io.make_folders, io.Folder.save, stor
 type Command =
   | run(folder: cli.File, RunOptions)  // start, resume or extend the run in a folder
   // print the worst years, after any replays that they need
-  | report(folder: cli.File, TailOptions)
+  | report(folder: cli.File, ReportOptions)
   | plan(folder: cli.File, TailOptions)  // list the batches that a report may replay
   | status(folder: cli.File)  // show how far a run has come
   | year(folder: cli.File, number: YearNumber, YearOptions)  // show one year's lines and claims
@@ -77,12 +77,22 @@ data TailOptions {
   by_line: Bool,    // show what each line of business adds to the mean and to each tail
 }
 
+// The same as TailOptions, with one more that `plan` doesn't take.
+data ReportOptions {
+  // a tail to measure, such as 0.5% or 200 years (1%, 0.5% and 0.1% if there's none)
+  tail: List<Width>,
+  top: Count = 10,  // how many of the worst years to list
+  by_line: Bool,    // show what each line of business adds to the mean and to each tail
+  so_far: Bool,     // take an early look at an unfinished or busy run, with no replays
+}
+
 data YearOptions {
   top: Count = 10,  // how many of the largest claims to list
 }
 
 Command is cli.Cli
 TailOptions is cli.Cli { tail as "--tail WIDTH" }
+ReportOptions is cli.Cli { tail as "--tail WIDTH" }
 RunOptions is cli.Cli
 YearOptions is cli.Cli
 
@@ -138,10 +148,22 @@ fn TailOptions.question(self) -> Question {
   }
 }
 
+fn ReportOptions.question(self) -> Question {
+  claim result.top == @top and result.by_line == @by_line
+  claim result.tails == @tail or (@tail.is_empty() and result.tails == widths.usual)
+  claim not result.tails.is_empty()
+
+  TailOptions { tail: @tail, top: @top, by_line: @by_line }.question()
+}
+
 fn report(folder: Path, question: Question) -> Text {
   answer = runs.report(folder, question)
   Log.line("replayed {answer.batches_replayed} of {answer.run.ledger.batches.size} batches")
   display.report(question, answer)
+}
+
+fn report_so_far(folder: Path, question: Question) -> Text {
+  display.report(question, runs.report_so_far(folder, question))
 }
 
 fn plan(folder: Path, question: Question) -> Text {
@@ -159,8 +181,14 @@ fn perform(command: Command) {
   claim before display.report(shown, answer) {
     command is :report(folder, options)
       and shown == options.question()
-      and any runs.report(from, asked) returned given {
-        from == folder.path() and asked == shown and identical(given, answer)
+      and if options.so_far {
+        any runs.report_so_far(from, asked) returned given {
+          from == folder.path() and asked == shown and identical(given, answer)
+        }
+      } else {
+        any runs.report(from, asked) returned given {
+          from == folder.path() and asked == shown and identical(given, answer)
+        }
       }
   }
 
@@ -180,6 +208,7 @@ fn perform(command: Command) {
 
   output = match command {
     :run(folder, options) => run(folder.path(), options)
+    :report(folder, options) if options.so_far => report_so_far(folder.path(), options.question())
     :report(folder, options) => report(folder.path(), options.question())
     :plan(folder, options) => plan(folder.path(), options.question())
     :status(folder) => display.status(runs.open(io.Folder.open_to_read(folder.path())))

@@ -785,3 +785,144 @@ test "a year can be opened while an extension is paused at any moment" with scen
     expect opened is none or opened == expected
   })
 }
+
+// Sooner or later the dam has a claim that's too large to count, which stops the run.
+const gorge = `{"name": "Gorge", "currency": "CHF", "lines": [`
+  + `{"name": "Fire", "claims_per_year": 3,`
+  + ` "severity": {"type": "lognormal", "median": 20000, "sigma": 1}, "deductible": 5000},`
+  + `{"name": "Hail", "claims_per_year": 0.7,`
+  + ` "severity": {"type": "pareto", "minimum": 50000, "alpha": 1.5}, "limit": 900000},`
+  + `{"name": "Dam", "claims_per_year": 0.001,`
+  + ` "severity": {"type": "pareto", "minimum": 1e15, "alpha": 0.001}}]}`
+
+fn run_gorge(seed: Int) {
+  write_file("m.json", gorge)
+  outcome =
+    run_command("run r --model m.json --years 5000 --seed {seed} --batch-years 250 --keep 30")
+  expect outcome.exit_code == 1 and outcome.stdout.is_empty() and outcome.stderr.contains("limit")
+}
+
+test "an early look at a run that has stopped, and again once it's finished" with scenarios {
+  with_tool(() => {
+    run_gorge(seed: 4)
+    expect succeed("report r --so-far --top 3").stdout == """
+      Gorge, version 41c1f3f99e26, seed 4
+      1,250 of 5,000 years so far, with a mean loss of CHF 170,650
+
+      Tail  Years  Threshold    Average         Sum
+        1%     13    947,535  1,007,819  13,101,651
+      0.5%      7  1,010,729  1,045,788   7,320,517
+      0.1%      2  1,058,111  1,087,312   2,174,623
+
+      Rank   Year       Loss
+         1    264  1,116,512
+         2    767  1,058,111
+         3  1,199  1,045,426
+
+      """
+    expect succeed("report r --so-far --tail 2.1% --tail 4 --top 2 --by-line").stdout == """
+      Gorge, version 41c1f3f99e26, seed 4
+      1,250 of 5,000 years so far, with a mean loss of CHF 170,650
+
+      Tail  Years  Threshold    Average         Sum
+      2.1%     27    728,903    917,717  24,778,360
+         4      4  1,044,340  1,066,097   4,264,389
+
+      Rank  Year       Loss
+         1   264  1,116,512
+         2   767  1,058,111
+
+      Tail       Line         Sum    Average     Mean  Capital
+      2.1%       Fire   4,338,979    160,703   82,682   78,021
+      2.1%       Hail  20,439,381    757,014   87,968  669,046
+      2.1%        Dam           0          0        0        0
+      2.1%  All lines  24,778,360    917,717  170,650  747,067
+         4       Fire     402,627    100,657   82,682   17,975
+         4       Hail   3,861,762    965,440   87,968  877,472
+         4        Dam           0          0        0        0
+         4  All lines   4,264,389  1,066,097  170,650  895,447
+
+      """
+    expect run_command("report r --so-far --tail 1251")
+      == refusal("a tail of 1251 years is longer than the run so far, which has 1250")
+
+    expect succeed("run r --years 1250").stdout == """
+      Gorge, version 41c1f3f99e26, seed 4
+      1,250 of 1,250 years committed in 5 batches, with 150 kept
+
+      """
+    expect succeed("report r --so-far --tail 20 --top 1").stdout == """
+      Gorge, version 41c1f3f99e26, seed 4
+      1,250 of 1,250 years so far, with a mean loss of CHF 170,650
+
+      Tail  Years  Threshold  Average         Sum
+        20     20    847,870  965,538  19,310,763
+
+      Rank  Year       Loss
+         1   264  1,116,512
+
+      """
+    expect run_command("plan r --so-far").exit_code == 2
+  })
+}
+
+test "an early look needs year 1" with scenarios {
+  with_tool(() => {
+    run_gorge(seed: 2)
+    expect run_command("report r --so-far") == refusal("year 1 isn't committed")
+
+    _ = succeed(start.replace(" r ", " later "))
+    remove_file("later/0000000000001.batch")
+    expect run_command("report later --so-far") == refusal("year 1 isn't committed")
+  })
+}
+
+test "an early look stops at a gap, and a longer --top lists all the years before it"
+    with scenarios {
+  with_tool(() => {
+    _ = succeed(start.replace("--keep 2", "--keep 40"))
+    remove_file(second_batch)
+    look = succeed("report r --so-far --tail 40 --top 500").stdout
+    expect look.starts_with("{heading}40 of 100 years so far, ")
+    expect rows(look) == expected_rows(example, 1, 40, 40)
+  })
+}
+
+fn too_few_kept(size: Int) -> CommandResult {
+  refusal(
+    "one of the {size} worst years so far wasn't kept, and --so-far replays no batch, so narrow --tail or --top"
+  )
+}
+
+test "an early look gives no figures that a discarded year would change" with scenarios {
+  with_tool(() => {
+    _ = succeed(start)
+    expect run_command("report r --so-far --top 1 --tail 6") == too_few_kept(6)
+    expect run_command("report r --so-far --top 6 --tail 1") == too_few_kept(6)
+    expect run_command("report r --so-far --top 500") == too_few_kept(100)
+
+    // It goes by what a plain report's replays have kept too.
+    expect succeed("report r --top 6").stderr == "replayed 1 of 3 batches\n"
+    expect rows(succeed("report r --so-far --top 6 --tail 6").stdout)
+      == expected_rows(example, 1, 100, 6)
+  })
+}
+
+test "an early look by line needs the line totals of just the years so far" with scenarios {
+  with_tool(() => {
+    write_old_run()
+    remove_file(second_batch)
+    expect rows(succeed("report r --so-far --top 2 --tail 2").stdout)
+      == expected_rows(example, 1, 40, 2)
+    expect run_command("report r --so-far --top 2 --tail 2 --by-line") == refusal(
+      "\"0000000000001.batch\" has no line totals, and --so-far replays no batch, so leave out --by-line"
+    )
+
+    // Now only the batch after the gap is an old one.
+    remove_file("r/0000000000001.batch")
+    _ = succeed("run r")
+    remove_file(second_batch)
+    expect last_table(succeed("report r --so-far --top 2 --tail 2 --by-line").stdout)
+      == expected_lines(example, 1, 40, [2])
+  })
+}

@@ -33,7 +33,14 @@ spec fn Question.needs_lines_of(self, batch: Batch) -> Bool {
   @by_line and batch.line_totals is none
 }
 
-pub data Report { run: Run, figures: Figures, breakdown: Breakdown?, batches_replayed: Int }
+// In an early look, `run` is cut short to the years so far, and `so_far_of` is its full length.
+pub data Report {
+  run: Run,
+  so_far_of: Count?,
+  figures: Figures,
+  breakdown: Breakdown?,
+  batches_replayed: Int,
+}
 
 pub type Problem =
   | no_run
@@ -42,6 +49,9 @@ pub type Problem =
   | not_committed(number: YearNumber)
   | too_short(last_year: Index)
   | too_wide(size: Count, years: Count)
+  | too_wide_so_far(size: Count, years: Count)
+  | too_few_kept(size: Count)
+  | no_line_totals(name: Text)
   | refused(name: Text, why: Refusal)
   | replay_refused(name: Text, why: Refusal)
 
@@ -53,6 +63,11 @@ pub Problem is Shown {
       :unfinished(done, years) => "only {done} of {years} years are committed, so finish with `run`"
       :not_committed(number) => "year {number} isn't committed"
       :too_wide(size, years) => "a tail of {size} years is longer than the run, which has {years}"
+      :too_wide_so_far(size, years) =>
+        "a tail of {size} years is longer than the run so far, which has {years}"
+      :too_few_kept(size) => "one of the {size} worst years so far wasn't kept, and --so-far replays no batch, so narrow --tail or --top"
+      :no_line_totals(name) =>
+        "{name} has no line totals, and --so-far replays no batch, so leave out --by-line"
       :too_short(last_year) =>
         "year {last_year} is committed already, so --years can't be less than that"
       :refused(name, why) => "{name} can't be part of this run, as {why.reason}"
@@ -371,7 +386,41 @@ pub fn report(path: Path, question: Question) -> Report {
     }
   }
 
-  Report { run, figures: exact, breakdown: by_line, batches_replayed }
+  Report { run, so_far_of: none, figures: exact, breakdown: by_line, batches_replayed }
+}
+
+// Answers a question about the years so far, even while another process works on the run. It goes
+// by what the batches kept, and fails if exact figures would take a replay.
+pub fn report_so_far(path: Path, question: Question) -> Report {
+  saved = open(io.Folder.open_to_read(path))
+  full_years = saved.settings.years
+  run = saved.so_far()
+  query = run.query(question) catch Problem.too_wide(size, years) {
+    fail Problem.too_wide_so_far(size, years)
+  }
+
+  if question.by_line {
+    run.check_sampler()
+    if run.ledger.batches.first_where(batch => batch.line_totals is none) is some(batch) {
+      fail Problem.no_line_totals(store.batch_name(batch))
+    }
+  }
+
+  exact = figures.answer(run.ledger, query) else fail Problem.too_few_kept(query.depth())
+  by_line = if question.by_line {
+    Breakdown.new(run.ledger, run.settings.model, query)
+  } else {
+    none
+  }
+
+  Report { run, so_far_of: full_years, figures: exact, breakdown: by_line, batches_replayed: 0 }
+}
+
+// Cuts the run short, in memory, at its first year that isn't committed.
+fn Run.so_far(take self) -> Run {
+  Run { settings: whole, ledger: all } = take self
+  ledger = all.so_far() else fail Problem.not_committed(1)
+  Run { settings: Settings { ..whole, years: ledger.years }, ledger }
 }
 
 // Draws a committed year again, with its `top` largest claims. The run needn't be finished.

@@ -49,6 +49,8 @@ test "a build that draws differently can report what was kept, but can't replay"
   expect report("r", whole_run) fails Problem.replay_refused(_, :other_version)
   expect report("r", by_line(top: 1, tail: 1)) fails Conflict.other_sampler
   expect open(folder()).open_year(1, 10) fails Conflict.other_sampler
+  expect report_so_far("r", Question { top: 2, tails: [] }) succeeds
+  expect report_so_far("r", by_line(top: 1, tail: 1)) fails Conflict.other_sampler
 }
 
 test "a report by line draws its tails' years again and no others, and they have to agree" {
@@ -58,6 +60,8 @@ test "a report by line draws its tails' years again and no others, and they have
   expect report("r", by_line(top: 2, tail: 1)) succeeds
   altered = batch.kept[1].index
   expect report("r", by_line(top: 1, tail: 2)) fails sampler.OtherLoss { index: altered }
+  expect report_so_far("r", by_line(top: 2, tail: 1)) succeeds
+  expect report_so_far("r", by_line(top: 1, tail: 2)) fails sampler.OtherLoss { index: altered }
 }
 
 test "a kept year that gives another loss isn't opened" {
