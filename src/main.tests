@@ -926,3 +926,124 @@ test "an early look by line needs the line totals of just the years so far" with
       == expected_lines(example, 1, 40, [2])
   })
 }
+
+// Every file in the run's folder, with its contents.
+fn snapshot() -> List<(Text, List<u8>)> {
+  main_host().edit_disk(disk => {
+    disk.files.filter_map((name, file) => if name.starts_with("r/") {
+      (copy name, copy file)
+    } else {
+      none
+    })
+  })
+}
+
+test "an early look equals drawing and sorting the years so far, just when they kept enough" (
+  steps: Steps,
+  is_tied: Bool,
+  seed: Int,
+  lost: u8,
+) with scenarios {
+  source = if is_tied { ties.bytes } else { example }
+  with_tool(() => {
+    write_file("m.json", source)
+    var years = 0, batches = List<(Span, Int)>()
+    for step in steps {
+      for first in years..years + step.more_years by step.batch_years {
+        end = min(first + step.batch_years, years + step.more_years)
+        batches.push((Span { start: first, end }, step.keep))
+      }
+
+      years += step.more_years
+      _ = succeed(
+        "run r --model m.json --seed={seed} --years {years} --batch-years {step.batch_years} --keep {step.keep}"
+      )
+    }
+
+    if steps.is_empty() { return }
+
+    // One batch after the first goes missing, or none does.
+    var so_far = years
+    if batches.get(1 + Int(lost) % batches.size) is some((span, _)) {
+      remove_file("r/{(span.start + 1).zero_pad(13)}.batch")
+      so_far = span.start
+    }
+
+    losses = sampler.draw_span(model.parse(source), seed, Span { start: 0, end: so_far }).losses
+    ranked = plain.ranked(losses)
+    kept = batches.flat_map(((span, keep)) => {
+      copy ranked.filter(year => span.start <= year.index < span.end).first_items(keep)
+    })
+
+    // The deepest question that the kept years can answer is answered, and the next isn't.
+    depth = ranked.find_where(year => not kept.has(year)) else panic("no batch keeps every year")
+    before = snapshot()
+    expect run_command("report r --so-far --tail {depth + 1} --top 1") == too_few_kept(depth + 1)
+    if depth > 0 {
+      question = "report r --so-far --tail {depth} --top {depth}"
+      look = succeed(question).stdout
+      mean = plain_averages([plain.total(losses)], so_far)[0]
+      expect look.lines()[1].starts_with("{so_far} of {years} years so far, with a mean loss of ")
+      expect look.lines()[1].replace(",", "").ends_with(" {mean}")
+      expect rows(look) == expected_rows(source, seed, so_far, depth)
+
+      by_line = succeed("{question} --by-line").stdout
+      expect by_line.starts_with(look + "\n")
+      expect last_table(by_line) == expected_lines(source, seed, so_far, [depth])
+    }
+
+    expect not before.is_empty() and snapshot() == before
+  })
+}
+
+const early_look = "report r --so-far --top 2 --tail 2 --by-line"
+
+// Checks a look at the example, and that it's one of these, such as 100 of 150 years.
+fn check_look(look: Str, stages: [(Int, Int)]) {
+  (so_far, _) = stages.first_where(
+    ((done, all)) => look.starts_with("{heading}{done} of {all} years so far, ")
+  ) else panic("the look is at no stage of the run")
+  expect rows(look).first_items(6) == expected_rows(example, 1, so_far, 2)
+  expect last_table(look) == expected_lines(example, 1, so_far, [2])
+}
+
+test "an early look doesn't wait for a writer that's paused at any moment, or touch its files"
+    with scenarios {
+  (writer, operation) = (each("run r --years 150", wide_report), each(1..=80))
+  with_tool(() => {
+    _ = succeed(start)
+    (_, looked) = sim.pause_at_file_operation(
+      operation,
+      1m,
+      () => succeed(writer),
+      _ => {
+        (before, began) = (snapshot(), Clock.monotonic())
+        look = succeed(early_look).stdout
+        expect snapshot() == before and Clock.monotonic() - began < 1s
+        check_look(look, [(100, 100), (100, 150), (140, 150), (150, 150)])
+      },
+    )
+
+    if operation == 80 { expect looked is none }  // So no operation was left out.
+  })
+}
+
+test "a writer doesn't wait for an early look that's paused at any moment" with scenarios {
+  (writer, operation) = (each("run r --years 150", wide_report), each(1..=40))
+  with_tool(() => {
+    _ = succeed(start)
+    (look, written) = sim.pause_at_file_operation(
+      operation,
+      1m,
+      () => succeed(early_look).stdout,
+      _ => {
+        began = Clock.monotonic()
+        _ = succeed(writer)
+        expect Clock.monotonic() - began < 1s
+      },
+    )
+
+    if operation == 40 { expect written is none }  // So no operation was left out.
+    check_look(look, [(100, 100), (100, 150), (150, 150)])
+  })
+}

@@ -65,6 +65,9 @@ lean, ample = report("lean --top 1000"), report("ample --top 1000")
 assert lean[:3] == ample[:3]
 assert ample[3] == "replayed 0 of 5 batches\n"
 
+# So does an early look, which needs only what was kept.
+assert report("ample --so-far --top 1000")[:3] == ample[:3]
+
 # The 1% tail has about 1000 years from each batch, so about half of them kept too few.
 assert 200 < int(lean[3].split()[1]) < 300, lean[3]
 

@@ -10,6 +10,7 @@ import time
 PROGRAM = os.environ["PROGRAM"]
 YEARS = 3_000_000
 TAIL = ["--tail", "2%", "--top", "1000"]
+LOOK = ["report", "--tail", "5", "--top", "3", "--by-line"]
 
 severity = {"type": "pareto", "minimum": 1000, "alpha": 1.5}
 lines = [{"name": "Hail", "claims_per_year": 40, "severity": severity}]
@@ -39,6 +40,11 @@ def batch_sizes():
     return {name: os.path.getsize(name) for name in glob.glob("rough/*.batch")}
 
 
+def folder_state():
+    names = ["rough"] + [f"rough/{name}" for name in os.listdir("rough")]
+    return {name: (os.stat(name).st_ino, os.stat(name).st_ctime_ns) for name in names}
+
+
 def start_and_wait_for_a_commit(arguments):
     before = batch_sizes()
     process = start(arguments)
@@ -66,16 +72,26 @@ signals = [signal.SIGKILL] * 5 + [signal.SIGTERM, signal.SIGINT, signal.SIGHUP]
 for number in signals:
     interrupt(run("rough"), number)
 
-# While a writer has the folder, another gives up, but the status and a year can still be read.
+# While a writer has the folder, another gives up, but the status, a year and the figures so far can
+# still be read.
 writer = start_and_wait_for_a_commit(run("rough"))
 try:
     writer.send_signal(signal.SIGSTOP)
     assert start(run("rough")).wait() == 75
     assert "years committed" in finish(["status", "rough"]).stdout
     assert finish(["year", "rough", "7"]).stdout == finish(["year", "calm", "7"]).stdout
+    before = folder_state()
+    look = finish([*LOOK, "rough", "--so-far"], timeout=60).stdout
+    assert folder_state() == before
+    so_far = 15_000 * len(batch_sizes())
 finally:
     writer.kill()
     writer.communicate()
+
+# The early look is the report of a run that has just those years.
+finish([*run("short")[:4], "--years", str(so_far)])
+short = finish([*LOOK, "short"]).stdout
+assert look == short.replace(f"{so_far:,} years,", f"{so_far:,} of {YEARS:,} years so far,") != short
 
 committed = len(batch_sizes())
 assert finish(run("rough")).stderr == f"simulated {200 - committed} of 200 batches\n"
