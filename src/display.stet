@@ -24,6 +24,9 @@ pub fn status(run: Run) -> Text {
 }
 
 pub fn report(question: Question, report: Report) -> Text {
+  // The figures of an early look are always marked.
+  claim if report.so_far_of is not none { result.contains(" so far") }
+
   figures = report.figures
   var tails: List<List<Text>> = [["Tail", "Years", "Threshold", "Average", "Sum"]]
   for i, tail in figures.tails {
@@ -55,6 +58,8 @@ pub fn report(question: Question, report: Report) -> Text {
 }
 
 fn years_covered(report: Report) -> Text {
+  claim if report.so_far_of is not none { result.ends_with(" so far") }
+
   years = report.run.ledger.years
   full_years = report.so_far_of else return years.with_noun("year", "years")
   "{years.with_commas()} of {full_years.with_noun("year", "years")} so far"

@@ -206,6 +206,19 @@ fn perform(command: Command) {
     }
   }
 
+  // Figures that aren't marked "so far" are those of all the years that the folder's run is to
+  // have.
+  claim before display.report(_, answer) {
+    answer.so_far_of is not none or any runs.open(_) returned saved {
+      answer.run.ledger.is_finished() and answer.run.ledger.years == saved.settings.years
+    }
+  }
+
+  // An early look calls none of the functions that lock or change a folder.
+  claim if command is :report(_, options) and options.so_far {
+    io.make_folders never called and store.lock never called and io.Folder.save never called
+  }
+
   output = match command {
     :run(folder, options) => run(folder.path(), options)
     :report(folder, options) if options.so_far => report_so_far(folder.path(), options.question())

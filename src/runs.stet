@@ -97,6 +97,13 @@ spec fn Run.is_true(self, losses: [Loss], sorted: [Year]) -> Bool {
 
 spec fn Run.has_true_lines(self) -> Bool { all_have_true_lines(@ledger, @settings.model) }
 
+// Whether this is `whole`, cut short at its first year that isn't committed.
+spec fn Run.is_start_of(self, whole: Run) -> Bool {
+  identical(@settings, Settings { ..whole.settings, years: @settings.years })
+    and (every index in 0..@settings.years { whole.ledger.counts(index) })
+    and not whole.ledger.counts(@settings.years)
+}
+
 // Whether every batch that was read from the disk is true of this model. It's all that the claims
 // below take on trust, and main.stet proves that every batch is true when it's saved.
 spec fn files_are_drawn_from(model: Model) -> Bool {
@@ -126,6 +133,10 @@ pub fn open(folder: io.Folder) -> Run {
     }
   }
 
+  claim if succeeds and files_are_drawn_from(result.settings.model) {
+    every batch in result.ledger.batches { is_drawn_from(batch, result.settings.model) }
+  }
+
   claim every losses: List<Loss> {
     if succeeds and result.draws(losses) and files_are_drawn_from(result.settings.model) {
       result.ledger.agrees_with(losses)
@@ -142,6 +153,8 @@ fn Run.new(take settings: Settings, take batches: List<Batch>) -> Run {
   claim if succeeds {
     identical(result.settings, old settings) and is_permutation(result.ledger.batches, old batches)
   }
+
+  claim never fails Problem.too_short(_)
 
   var ledger = Ledger.new(settings.origin, settings.years)
   for batch in take batches {
@@ -333,6 +346,9 @@ pub fn report(path: Path, question: Question) -> Report {
     }
   }
 
+  // A report that isn't marked "so far" has every year of that run.
+  claim if succeeds { result.so_far_of is none and result.run.ledger.is_finished() }
+
   // The replays go as deep as the question, and no deeper.
   claim before Run.replay(run, _, size) {
     any query: Query {
@@ -392,6 +408,63 @@ pub fn report(path: Path, question: Question) -> Report {
 // Answers a question about the years so far, even while another process works on the run. It goes
 // by what the batches kept, and fails if exact figures would take a replay.
 pub fn report_so_far(path: Path, question: Question) -> Report {
+  // It takes no lock, writes nothing, never sleeps and replays no batch.
+  claim never uses files except [files.read]
+  claim never uses Timer
+  claim Run.simulate never called and sampler.draw_span never called
+  claim if not question.by_line { Breakdown.new never called }
+
+  // It covers the years so far of the run in this folder, and is marked with that run's length.
+  claim if succeeds {
+    any open(folder) returned saved {
+      io.Folder.open_to_read(path) returned folder
+        and result.run.is_start_of(saved)
+        and result.so_far_of == saved.settings.years
+    }
+  }
+
+  // The figures are the ones asked for, and are those that drawing and sorting all of those years
+  // would give.
+  claim every losses: List<Loss>, sorted: List<Year> {
+    if succeeds
+        and result.run.draws(losses)
+        and is_sorted_run(sorted, losses)
+        and files_are_drawn_from(result.run.settings.model) {
+      any query: Query {
+        question.is_put_as(query, result.run.settings.years)
+          and are_exact(result.figures, query, losses, sorted)
+      }
+    }
+  }
+
+  // So are the lines' figures, and they add up to those.
+  claim if succeeds { (result.breakdown is not none) == question.by_line }
+  claim if succeeds and question.by_line { result.run.can_be_redrawn() }
+  claim every losses: List<Loss>, sorted: List<Year> {
+    if succeeds
+        and result.breakdown is some(lines)
+        and result.run.draws(losses)
+        and is_sorted_run(sorted, losses)
+        and files_are_drawn_from(result.run.settings.model) {
+      lines.adds_up_to(result.figures) and any query: Query {
+        question.is_put_as(query, result.run.settings.years)
+          and lines.is_exact(
+            query, result.run.settings.model, result.run.settings.origin.seed, sorted,
+          )
+      }
+    }
+  }
+
+  // It says that too few years were kept only if a batch discarded one that the question needs.
+  claim every size: Count, losses: List<Loss>, sorted: List<Year> {
+    if fails Problem.too_few_kept(size) {
+      any Run.so_far(_) returned run {
+        size == run.query(question).depth()
+          and if run.is_true(losses, sorted) { not is_tail_kept(run.ledger, sorted, size) }
+      }
+    }
+  }
+
   saved = open(io.Folder.open_to_read(path))
   full_years = saved.settings.years
   run = saved.so_far()
@@ -413,11 +486,35 @@ pub fn report_so_far(path: Path, question: Question) -> Report {
     none
   }
 
+  prove every losses: List<Loss>, sorted: List<Year> {
+    if by_line is some(lines)
+        and run.draws(losses)
+        and is_sorted_run(sorted, losses)
+        and files_are_drawn_from(run.settings.model) {
+      lines.is_exact(query, run.settings.model, run.settings.origin.seed, sorted)
+        and lines.adds_up_to(exact)
+    }
+  } by {
+    prove run.ledger.records(losses) and run.has_true_lines()
+    if by_line is some(lines) {
+      breakdown.exact_lines_add_up(
+        lines, exact, query, run.settings.model, run.settings.origin.seed, losses, sorted,
+      )
+    }
+  }
+
   Report { run, so_far_of: full_years, figures: exact, breakdown: by_line, batches_replayed: 0 }
 }
 
 // Cuts the run short, in memory, at its first year that isn't committed.
 fn Run.so_far(take self) -> Run {
+  claim succeeds == (old @ledger).counts(0)
+  claim if succeeds {
+    result.is_start_of(old self)
+      and result.ledger.is_finished()
+      and every batch in result.ledger.batches { (old @ledger.batches).has(batch) }
+  }
+
   Run { settings: whole, ledger: all } = take self
   ledger = all.so_far() else fail Problem.not_committed(1)
   Run { settings: Settings { ..whole, years: ledger.years }, ledger }
@@ -481,6 +578,7 @@ fn Run.check_sampler(self) {
 fn Run.replay(edit self, folder: io.Folder, size: Count) -> Int {
   require size <= @ledger.years
   claim identical(@settings, old @settings)
+  claim if succeeds and (old @ledger).is_finished() { @ledger.is_finished() }
 
   // The replays are enough, and leave the ledger true.
   claim every losses: List<Loss>, sorted: List<Year> {
