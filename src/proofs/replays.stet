@@ -77,6 +77,8 @@ proof fn top_is_next(heads: [Head], ledger: Ledger, losses: [Loss], sorted: [Yea
 
   // Some head leads that year, and no head ranks above the top one.
   heap_root_is_minimum(heads, comes_first)
+
+  // So the top head ranks no lower than that year.
   prove not sorted[found].outranks(heads[0].year)
 
   // The top head is a real year that hasn't been passed, so it can't rank any higher either.
