@@ -70,14 +70,29 @@ Rank         Line            Size            Paid
 
 *Size* is before the deductible and the limit, and shows as `huge` above 2^63 - 1.
 
+**An early look.** `report data/alpine --so-far` works on an unfinished or busy run, and takes the
+same `--tail`, `--top` and `--by-line`. It needs year 1 and a tail that fits, and covers the years
+before the first that isn't committed:
+
+```text
+Alpine property 2027, version ed6bd3c2dcfb, seed 1
+295,600,000 of 1,000,000,000 years so far, with a mean loss of CHF 24,838,665
+```
+
+It takes no lock, writes nothing and replays no batch, but its figures are still exact. So if a tail
+or `--top` reaches a year that was discarded, it exits with 1 and prints no figures. Ask for less
+then, or give the run a larger `--keep` from the start. The defaults keep enough for about 1%.
+
 **Older folders** still open, resume and extend. Their batches have no line totals, so the first
-`--by-line` replays each of them once, and `plan --by-line` lists them. Don't go back to an older
-release afterwards, since it takes any batch that this one has saved for a damaged one.
+`--by-line` replays each of them once, and `plan --by-line` lists them. Until then,
+`--so-far --by-line` is refused. Don't go back to an older release afterwards, since it takes any
+batch that this one has saved for a damaged one.
 
 **Stopping.** After a kill or a power cut, give the same command again. At most the batch in hand is
 lost, and after Ctrl-C, SIGTERM or SIGHUP that gets 10 seconds to be committed. Only one `run` or
-`report` works on a folder at a time, while `status`, `plan` and `year` can look at any time. The
-exit code is 1 for a failure, 2 for a bad command line, and 75 if the folder stays busy for 3 seconds.
+`report` works on a folder at a time, while `status`, `plan`, `year` and `report --so-far` can look at
+any time. The exit code is 1 for a failure, 2 for a bad command line, and 75 if the folder stays busy
+for 3 seconds.
 
 **Size.** It uses every core, or as many as `STET_CORES` says. On four, a billion years of the
 example take 52 seconds and 118 MB of disk, and the report takes 2 seconds and 570 MB of memory.
@@ -113,7 +128,10 @@ seed give, and its ceiling is the worst year that it discarded.
 - `run` goes by the seed and the sizes that were asked for, and otherwise by those that were saved.
   Resuming with a model whose version differs, or with another seed, is refused.
 - `run` doesn't simulate again the years of a batch that it found in the folder, and succeeds only
-  once it has every year. A run that lacks a year gets no report.
+  once it has every year. A run that lacks a year gets no report without `--so-far`, and a report
+  with it always says "so far".
+- An early look takes no lock, writes no file, never sleeps and replays no batch. It covers just the
+  years before the first that no batch that was found has.
 - Each new batch or replay is saved before the next is begun. A replay loses none of the batch's
   kept years.
 - `year` shows the loss that a run gives that year, and each line's part of it. The lines add up to
@@ -123,10 +141,12 @@ seed give, and its ceiling is the worst year that it discarded.
 
 **Proved, if the batches that are read from the folder are true:**
 - A report has the tails and the `--top` that were asked for. Its ranked losses, thresholds, sums,
-  averages and mean equal those from drawing, adding up and sorting every year.
+  averages and mean equal those from drawing, adding up and sorting every year, or in an early look
+  every year so far.
 - Each line's sums equal those from drawing every year by line and sorting the years by their whole
   loss. Its averages and mean are rounded as NOTES.md says, and are less than a unit off. The lines
   add up to the report's sum, average and mean.
+- An early look says that too few years were kept only if one that it needs was discarded.
 - A batch is replayed only if it discarded a year that the report needs, or has no line totals for
   `--by-line`. After the replays, every ceiling ranks below those years, and the report has its
   figures.
@@ -134,10 +154,10 @@ seed give, and its ceiling is the worst year that it discarded.
 - `plan` lists every batch that a report would replay, and lists none if no replay is needed.
 
 **Where the proofs stop.** They begin at the parsed command line and model, and end at the figures,
-before those are laid out, which is when Capital and "All lines" are worked out. They take the
-drawing of one line's claims in one year as given. They suppose that a file still holds what was
-saved, and that two models with one version (a SHA-256 hash) give the same years. They don't say
-that a command ends, or that it never panics.
+before those are laid out, which is when Capital and "All lines" are worked out. Of the layout, only
+the words "so far" are proved. They take the drawing of one line's claims in one year as given. They
+suppose that a file still holds what was saved, and that two models with one version (a SHA-256
+hash) give the same years. They don't say that a command ends, or that it never panics.
 
 **Checked on every call,** in case a file isn't true:
 - Each file that's read must match its checksum. One that was forged along with its checksum can
@@ -159,6 +179,8 @@ that a command ends, or that it never panics.
   draws no years again but its tails'.
 - Which claims `year` lists, their sizes and their order, its memory, that it writes nothing, and
   that it works on a busy run.
+- That an early look and a busy run don't wait for each other, and that it refuses nothing but what
+  NOTES.md and this page say.
 - Reading the command line and the model, the defaults, and the printing. Whole reports are compared
   with a plain sort of up to a million years, and tables by line with a plain draw of small runs.
 
