@@ -116,27 +116,28 @@ Each claim is rounded to a whole currency unit, and all sums from there on are e
 ## How sure the figures are
 
 A batch is *true* if its total, its kept years and any line totals are those that the model and the
-seed give, and its ceiling is the worst year that it discarded.
+seed give, and its ceiling is the worst year that it discarded. A report *needs* every year in its
+tails and its `--top`. A tail that ends among equal losses needs the earliest of those years, even if
+later ones would give the same figures.
 
 **Proved,** for all inputs:
 - A year's loss depends only on the model, the seed and its number, and not on the batch it's in.
-- Every batch that's saved is true, and a new one keeps as many years as `--keep` says, or all that
-  it has. Its file's bytes decode to that batch.
+- Every batch that's saved is true, and its file reads back as that batch. A new one keeps as many
+  years as `--keep` says, or all that it has.
 - A batch is saved only in the folder that was locked and then read, and only after it was checked
   against the run's other batches. Those never share a year, and all carry the same model version
   and seed.
-- `run` goes by the seed and the sizes that were asked for, and otherwise by those that were saved.
-  Resuming with a model whose version differs, or with another seed, is refused.
-- `run` doesn't simulate again the years of a batch that it found in the folder, and succeeds only
-  once it has every year. A run that lacks a year gets no report without `--so-far`, and a report
-  with it always says "so far".
-- An early look takes no lock, writes no file, never sleeps and replays no batch. It covers just the
-  years before the first that no batch that was found has.
+- `run` goes by `--seed`, `--years` and `--keep`, or by the saved value if one is left out. That it
+  follows `--batch-years` is only tested. It refuses to resume with another model version or seed.
+- `run` never simulates a committed year again, and succeeds only once every year is committed.
+- An unfinished run gets no report without `--so-far`, and a report with it always says "so far".
+- An early look takes no lock, writes no file, never sleeps and replays no batch. It covers the
+  years from 1 up to the last before the first that isn't committed.
 - Each new batch or replay is saved before the next is begun. A replay loses none of the batch's
   kept years.
 - `year` shows the loss that a run gives that year, and each line's part of it. The lines add up to
-  the loss, and so do the claims when `--top` has room for them all. It calls a year uncommitted just
-  when no batch that was found has it.
+  the loss, and so do the claims when `--top` has room for them all. It refuses an uncommitted year,
+  and never calls a committed one uncommitted.
 - `year` and `report --by-line` give no figures if this build gives the model another version.
 
 **Proved, if the batches that are read from the folder are true:**
@@ -146,18 +147,23 @@ seed give, and its ceiling is the worst year that it discarded.
 - Each line's sums equal those from drawing every year by line and sorting the years by their whole
   loss. Its averages and mean are rounded as NOTES.md says, and are less than a unit off. The lines
   add up to the report's sum, average and mean.
-- An early look says that too few years were kept only if one that it needs was discarded.
+- An early look says that too few years were kept only if one that it needs was discarded. So when a
+  tail ends among equal losses, it may refuse even though that year would change no figure.
 - A batch is replayed only if it discarded a year that the report needs, or has no line totals for
   `--by-line`. After the replays, every ceiling ranks below those years, and the report has its
   figures.
 - The build that made a run never refuses a replay of it, or a year that it draws again.
-- `plan` lists every batch that a report would replay, and lists none if no replay is needed.
+- `plan` lists every batch that a report would replay, and perhaps many more. It lists none if no
+  replay is needed.
 
-**Where the proofs stop.** They begin at the parsed command line and model, and end at the figures,
-before those are laid out, which is when Capital and "All lines" are worked out. Of the layout, only
-the words "so far" are proved. They take the drawing of one line's claims in one year as given. They
-suppose that a file still holds what was saved, and that two models with one version (a SHA-256
-hash) give the same years. They don't say that a command ends, or that it never panics.
+**Where the proofs stop:**
+- They begin once the command line and the model have been read, and end before the figures are laid
+  out. So Capital and "All lines" aren't proved, nor any of the printed text but the words "so far".
+- They take a year as committed if the command found its batch in the folder, or saved it. They
+  suppose that nobody changes or removes a saved file. Finding every batch is only tested.
+- They don't cover how a line's claims are drawn, or what's paid for each.
+- They suppose that two models with one version (a SHA-256 hash) give the same years.
+- They don't say that a command ends, or that it never panics.
 
 **Checked on every call,** in case a file isn't true:
 - Each file that's read must match its checksum. One that was forged along with its checksum can
