@@ -71,3 +71,67 @@ README.md or NOTES.md names each of these gaps, and each could hurt a user.
   25 seconds.
 
 Not tried: a real power cut, another user's permissions, and a build that draws differently.
+
+## 2027-01-09, at bfb7d8e
+
+A second look at the same code, where the review above didn't go. Its bug and its gaps are still
+open. One small bug was found. No wrong figure, lost data or panic was seen.
+
+### Bug: a command that's waiting for the lock doesn't stay in the folder that it opened
+
+It can only happen in the 3 seconds that `run` or `report` waits for a busy folder, and no committed
+year is lost.
+
+**Input.** `flock` stands in for a `run` that's about to finish. A real one had the same effect.
+
+    worst-years run r --model examples/alpine.json --years 1000000
+    flock r sleep 2 &
+    sleep 0.5; (sleep 0.5; mv r r2) &
+    worst-years report r
+
+**The right answer** is the report, once the lock is free. Rule 8 in NOTES.md says that if the folder
+is renamed meanwhile, a command "carries on in the folder that it opened".
+
+**The program** waits for the lock, and then exits with 1: `"r": no such file or folder`. So does
+`run`, which then simulates nothing.
+
+The rule's other half, "never writes in another run's folder", fails in the same wait. With
+`report cur`, and the link `cur` pointed at another run meanwhile, the figures were right. But the
+command deleted a file in that other run's folder: the `.*.saving~` that a killed writer had left.
+
+### For the owner to decide
+
+NOTES.md names each of these gaps.
+
+- **An extension can't be taken back.** A finished run of 1,000,000 years was given
+  `--years 1000000000`, as if by a slip, and Ctrl-C a second later. `report` then refused it as
+  unfinished, and `--years 1000000` was refused since year 11,600,000 was committed. An extension that
+  stops at a loss that's too large does the same. To get the earlier report from that folder, the new
+  batch files have to be removed by hand, and neither the message nor README.md says so.
+- **A build that pays claims differently can have the same model version.** A scratch build that
+  rounded claims down extended this build's run with no warning. The mixed run's report had a mean of
+  24,708,417 for 24,708,419, and that build's `year 7` gave 32,089,425 for 32,089,430, both with exit
+  code 0. Its replays and `--by-line` were refused. Builds with another `revision`, or whose Pareto
+  draws differed in the last digit, were refused just as NOTES.md says.
+- **With ties, replays keep twice the tail,** though rule 7 says "little more". For one line of 0.015
+  fixed claims a year and 10 million years, `--tail 10%` left 2,003,891 years kept for a tail of
+  1,000,000, where the example left 1,253,200. That fits the rule for each batch in NOTES.md, and
+  every later command holds them all in memory.
+
+### What was tried
+
+- About 3,000 faults, injected by `strace` one system call at a time into a new run, an extension, a
+  replay, an early look, `status`, `plan` and `year`: a full disk, I/O errors, denied access, no locks,
+  no threads, SIGKILL and SIGINT. None gave a wrong figure or a false success, and the same command
+  then finished with the undisturbed report. Each file is synced before its rename, and its folder after.
+- Three builds that draw differently, and a release build, whose files equaled this build's.
+- 58 versions of a model, of up to 20,000 lines, that differed by one unit, one space or a float's last
+  digit. Each had a version of its own.
+- 600 random models, many with ties. No report replayed a batch more than twice. In 2,400 of their
+  years, `year` had the right payments and order, and a short `--top` was the start of the full list.
+- Signals during batches of 5 seconds and more, with a second Ctrl-C, SIGSTOP and SIGQUIT.
+- 200,000 batches, a batch file of 930 MB, a list of 10 million years, and 1,000 tails in one report.
+- Paths with `..`, `/./`, links and bytes that aren't UTF-8, a copy made of hard links, a user's files
+  that look like temporary ones, tails such as `0,5%` and `1'000`, and a closed or full stderr.
+
+Not tried: a real power cut, another user's permissions, and a network file system.
