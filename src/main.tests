@@ -908,6 +908,52 @@ test "an early look gives no figures that a discarded year would change" with sc
   })
 }
 
+// About 2% of years pay just the limit, which is also every batch's ceiling.
+const layer = `{"name": "Layer", "currency": "CHF", "lines": [`
+  + `{"name": "Flood", "claims_per_year": 0.05,`
+  + ` "severity": {"type": "pareto", "minimum": 10000000, "alpha": 1.3}, "limit": 20000000}]}`
+
+fn run_layer() {
+  write_file("m.json", layer)
+  expect succeed("run r --model m.json --years 1000000 --seed 77").stdout == """
+    Layer, version ba89d7c27696, seed 77
+    1,000,000 of 1,000,000 years committed in 10 batches, with 12,000 kept
+
+    """
+}
+
+test "an early look answers a tail that ends among equal losses" with scenarios {
+  with_tool(() => {
+    run_layer()
+    expect succeed("report r --so-far --top 3").stdout == """
+      Layer, version ba89d7c27696, seed 77
+      1,000,000 of 1,000,000 years so far, with a mean loss of CHF 813,394
+
+      Tail   Years   Threshold     Average              Sum
+        1%  10,000  20,000,000  21,547,940  215,479,400,040
+      0.5%   5,000  20,000,000  23,095,880  115,479,400,040
+      0.1%   1,000  27,357,039  34,621,314   34,621,313,658
+
+      Rank     Year        Loss
+         1  342,197  64,373,927
+         2  813,894  60,000,000
+         3  854,618  60,000,000
+
+      """
+    expect succeed("report r --so-far --tail 12000 --top 1").stdout == """
+      Layer, version ba89d7c27696, seed 77
+      1,000,000 of 1,000,000 years so far, with a mean loss of CHF 813,394
+
+       Tail   Years   Threshold     Average              Sum
+      12000  12,000  20,000,000  21,289,950  255,479,400,040
+
+      Rank     Year        Loss
+         1  342,197  64,373,927
+
+      """
+  })
+}
+
 test "an early look by line needs the line totals of just the years so far" with scenarios {
   with_tool(() => {
     write_old_run()
