@@ -1,6 +1,6 @@
 // The numbers in a report.
 import ./ledger { Ledger }
-import ./tail { is_sorted_run, is_tail_kept }
+import ./tail { is_sorted_run, is_tail_kept, is_tail_known }
 import ./years { Count, Loss, Year }
 
 // The `size` worst years. `threshold` is the smallest loss among them.
@@ -18,6 +18,12 @@ pub fn Query.depth(self) -> Count {
   claim result == @top or @tail_sizes.has(result)
 
   max(@top, @tail_sizes.max() else @top)
+}
+
+// Whether the kept years are enough for the query's list and for each of its tails.
+pub spec fn Query.is_settled(self, ledger: Ledger, sorted: [Year], by_line: Bool) -> Bool {
+  is_tail_kept(ledger, sorted, @top)
+    and every size in @tail_sizes { is_tail_known(ledger, sorted, size, by_line) }
 }
 
 // Whether `average` is `sum / count` to the nearest whole unit, with halves going up.

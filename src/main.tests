@@ -1021,10 +1021,16 @@ test "an early look equals drawing and sorting the years so far, just when they 
       copy ranked.filter(year => span.start <= year.index < span.end).first_items(keep)
     })
 
-    // The deepest question that the kept years can answer is answered, and the next isn't.
+    // A list, or a tail by line, ends before the worst year that was discarded. Any other tail may
+    // go on through the kept years that tie with that one.
     depth = ranked.find_where(year => not kept.has(year)) else panic("no batch keeps every year")
+    width = kept.count(year => year.loss >= ranked[depth].loss)
     before = snapshot()
-    expect run_command("report r --so-far --tail {depth + 1} --top 1") == too_few_kept(depth + 1)
+    expect run_command("report r --so-far --tail {width + 1} --top 1") == too_few_kept(width + 1)
+    for beyond in ["--tail 1 --top {depth + 1}", "--tail {depth + 1} --top 1 --by-line"] {
+      expect run_command("report r --so-far {beyond}") == too_few_kept(depth + 1)
+    }
+
     if depth > 0 {
       question = "report r --so-far --tail {depth} --top {depth}"
       look = succeed(question).stdout
@@ -1036,6 +1042,9 @@ test "an early look equals drawing and sorting the years so far, just when they 
       by_line = succeed("{question} --by-line").stdout
       expect by_line.starts_with(look + "\n")
       expect last_table(by_line) == expected_lines(source, seed, so_far, [depth])
+
+      expect rows(succeed("report r --so-far --tail {width} --top {depth}").stdout)
+        == expected_rows(source, seed, so_far, width)[..4 + depth]
     }
 
     expect not before.is_empty() and snapshot() == before

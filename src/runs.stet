@@ -455,12 +455,13 @@ pub fn report_so_far(path: Path, question: Question) -> Report {
     }
   }
 
-  // It says that too few years were kept only if a batch discarded one that the question needs.
-  claim every size: Count, losses: List<Loss>, sorted: List<Year> {
-    if fails Problem.too_few_kept(size) {
+  // It says that too few years were kept only if they don't settle the question.
+  claim every losses: List<Loss>, sorted: List<Year> {
+    if fails Problem.too_few_kept(_) {
       any Run.so_far(_) returned run {
-        size == run.query(question).depth()
-          and if run.is_true(losses, sorted) { not is_tail_kept(run.ledger, sorted, size) }
+        if run.is_true(losses, sorted) {
+          not run.query(question).is_settled(run.ledger, sorted, question.by_line)
+        }
       }
     }
   }

@@ -23,6 +23,22 @@ pub spec fn is_tail_kept(ledger: Ledger, sorted: [Year], size: Int) -> Bool {
   size <= sorted.size and every batch in ledger.batches { not needs_replay(batch, sorted, size) }
 }
 
+// Whether a tail can be measured with no replay. To split it by line takes its very years.
+// Otherwise it takes only their losses, so a kept year can stand in for a discarded one that ties.
+pub spec fn is_tail_known(ledger: Ledger, sorted: [Year], size: Int, by_line: Bool) -> Bool {
+  if by_line { return is_tail_kept(ledger, sorted, size) }
+  size <= ledger.batches
+    .flat_map(batch => batch.kept)
+    .count(year => reaches_every_ceiling(year, ledger))
+}
+
+// Whether a year's loss is as large as every ceiling's.
+spec fn reaches_every_ceiling(year: Year, ledger: Ledger) -> Bool {
+  every batch in ledger.batches {
+    if batch.ceiling is some(ceiling) { year.loss >= ceiling.loss }
+  }
+}
+
 // Looks for the `size` worst years of a finished run.
 pub fn assess(ledger: Ledger, size: Count) -> Assessment {
   claim if result is :exact(worst) { worst.size == size }
