@@ -2,16 +2,13 @@
 
 ## Open questions about the spec
 
-- **What should `report --so-far` do when the kept years aren't enough?** It may replay no batch, and
-  a tail taken from the kept years alone would then be too low, which rule 1 forbids. So it exits with
-  1 and prints no figures. That includes a `--top` that's longer than the years so far, which lists
-  them all only if all were kept. The other way to keep rule 1 is to replay in memory, which would
-  take cores from the run.
+None.
 
 ## Rules that must always hold
 
 1. My ranked losses and tail averages are the ones I'd get by sorting every simulated year. For
-   an early look (`report --so-far`), that's every year before the first that isn't committed.
+   an early look (`report --so-far`), that's every year before the first that isn't committed,
+   whatever the ties.
 2. A batch is left out of a replay only if its saved ceiling proves that it can't matter.
 3. No year is counted twice or left out, however often the program is killed.
 4. Batches from different model versions, or different seeds, are never combined.
@@ -56,8 +53,9 @@
 - `--years` can be lowered, but not below the last committed year.
 - Without `--so-far`, `report` and `plan` refuse an unfinished run, and a tail that's longer than the
   run. A `--top` that's longer lists every year.
-- `--so-far` refuses a question that needs a replay, even on a finished run: one that reaches a
-  discarded year, or `--by-line` when a batch of the years so far has no line totals.
+- `--so-far` never replays, even in memory or on a finished run. So it refuses a question beyond the
+  limit in README.md, or `--by-line` when a batch of the years so far has no line totals. A `--top`
+  that's longer than the years so far lists them all only if all were kept.
 - Batches after the first uncommitted year play no part in an early look's figures.
 - Rule 14 is about reports. `year` has no mark, since a committed year's figures are final.
 - A replay keeps the batch's expected share of the tail, plus a quarter and 32 more years. If more

@@ -79,9 +79,12 @@ Alpine property 2027, version ed6bd3c2dcfb, seed 1
 295,600,000 of 1,000,000,000 years so far, with a mean loss of CHF 24,838,665
 ```
 
-It takes no lock, writes nothing and replays no batch, but its figures are still exact. So if a tail
-or `--top` reaches a year that was discarded, it exits with 1 and prints no figures. Ask for less
-then, or give the run a larger `--keep` from the start. The defaults keep enough for about 1%.
+It takes no lock, writes nothing and replays no batch, but its figures are still exact. So it has a
+limit. It answers a tail if at least that many kept years have a loss as large as the highest ceiling
+of the years so far, or if nothing was discarded. `--top`, and tails with `--by-line`, need their very
+years kept, which among equal losses are the earliest. Beyond that limit, it exits with 1 and prints
+no figures. Ask for less then, or give the run a larger `--keep` from the start. The defaults keep
+enough for a tail of about 1%.
 
 **Older folders** still open, resume and extend. Their batches have no line totals, so the first
 `--by-line` replays each of them once, and `plan --by-line` lists them. Until then,
@@ -116,9 +119,9 @@ Each claim is rounded to a whole currency unit, and all sums from there on are e
 ## How sure the figures are
 
 A batch is *true* if its total, its kept years and any line totals are those that the model and the
-seed give, and its ceiling is the worst year that it discarded. A report *needs* every year in its
-tails and its `--top`. A tail that ends among equal losses needs the earliest of those years, even if
-later ones would give the same figures.
+seed give, and its ceiling is the worst year that it discarded. A report without `--so-far` *needs*
+every year in its tails and its `--top`. A tail that ends among equal losses needs the earliest of
+those years, even if later ones would give the same figures.
 
 **Proved,** for all inputs:
 - A year's loss depends only on the model, the seed and its number, and not on the batch it's in.
@@ -147,8 +150,7 @@ later ones would give the same figures.
 - Each line's sums equal those from drawing every year by line and sorting the years by their whole
   loss. Its averages and mean are rounded as NOTES.md says, and are less than a unit off. The lines
   add up to the report's sum, average and mean.
-- An early look says that too few years were kept only if one that it needs was discarded. So when a
-  tail ends among equal losses, it may refuse even though that year would change no figure.
+- An early look says that too few years were kept only if the question is beyond the limit above.
 - A batch is replayed only if it discarded a year that the report needs, or has no line totals for
   `--by-line`. After the replays, every ceiling ranks below those years, and the report has its
   figures.
@@ -170,7 +172,8 @@ later ones would give the same figures.
   give a wrong report, or a panic.
 - A replay must give the totals, the kept years and the ceiling that were saved.
 - A kept year that's drawn again must give the loss that was saved.
-- Before a report is printed, every batch's ceiling must rank below the tail.
+- Before a report is printed, every batch's ceiling must rank below the tail. In an early look
+  without `--by-line`, it may tie with a tail's threshold.
 
 **Only tested:**
 - That years follow the model's distributions, deductibles and limits, that other seeds give other

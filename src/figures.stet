@@ -1,6 +1,6 @@
 // The numbers in a report.
 import ./ledger { Ledger }
-import ./tail { is_sorted_run, is_tail_kept, is_tail_known }
+import ./tail { Known, has_losses_of, is_sorted_run, is_tail_kept, is_tail_known }
 import ./years { Count, Loss, Year }
 
 // The `size` worst years. `threshold` is the smallest loss among them.
@@ -65,6 +65,34 @@ pub fn answer(ledger: Ledger, query: Query) -> Figures? {
   }
 
   :exact(worst) = tail.assess(ledger, query.depth()) else return none
+  Figures.new(ledger, query, worst)
+}
+
+// Like `answer`, but with no need for a discarded year that only ties with a tail's last loss.
+pub fn look(ledger: Ledger, query: Query, by_line: Bool) -> Figures? {
+  claim every losses: List<Loss>, sorted: List<Year> {
+    if ledger.records(losses) and is_sorted_run(sorted, losses) {
+      (result is not none) == query.is_settled(ledger, sorted, by_line)
+        and if result is some(figures) { are_exact(figures, query, losses, sorted) }
+    }
+  }
+
+  known = Known.new(ledger)
+  longest_tail = if by_line { known.ranked } else { known.worst.size }
+  if query.top > known.ranked or query.depth() > longest_tail { return none }
+  Figures.new(ledger, query, known.worst)
+}
+
+fn Figures.new(ledger: Ledger, query: Query, worst: [Year]) -> Figures {
+  require query.depth() <= worst.size
+  claim every losses: List<Loss>, sorted: List<Year> {
+    if ledger.records(losses)
+        and has_losses_of(worst, sorted)
+        and worst[..query.top].is_prefix_of(sorted) {
+      are_exact(result, query, losses, sorted)
+    }
+  }
+
   total = ledger.total()
   Figures {
     total,

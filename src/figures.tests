@@ -1,4 +1,4 @@
-import ./plain { ledger_of }
+import ./plain { BatchYears, Draw, Keep, ledger_of }
 
 test "a small run, worked out by hand" {
   ledger = ledger_of([10, 0, 31, 7, 0, 31, 2, 12], batch_years: 3, keep: 2)
@@ -19,6 +19,33 @@ test "there are no figures while any tail is in doubt" {
   expect answer(ledger, Query { top: 1, tail_sizes: [2] }) is not none
   expect answer(ledger, Query { top: 1, tail_sizes: [2, 3] }) is none
   expect answer(ledger, Query { top: 3, tail_sizes: [2] }) is none
+}
+
+test "a look takes a tied year for a tail's loss, but not for a list or a line" {
+  // The 5 in year 2 was discarded, and ranks above the one that was kept.
+  ledger = ledger_of([9, 5, 5, 0], batch_years: 2, keep: 1)
+  expect look(ledger, Query { top: 1, tail_sizes: [2] }, by_line: false)?.tails
+    == [Tail { size: 2, threshold: 5, sum: 14, average: 7 }]
+  expect look(ledger, Query { top: 1, tail_sizes: [2] }, by_line: true) is none
+  expect look(ledger, Query { top: 2, tail_sizes: [1] }, by_line: false) is none
+  expect look(ledger, Query { top: 1, tail_sizes: [3] }, by_line: false) is none
+}
+
+test "a look that's answered equals the report of a run that kept every year" (
+  first: Draw,
+  rest: List<Draw>,
+  batch_years: BatchYears,
+  keep: Keep,
+) {
+  losses = [first.loss] + rest.map(draw => draw.loss)
+  (ledger, whole) = (ledger_of(losses, batch_years, keep), ledger_of(losses, 1, 1))
+  for size in 1..=losses.size {
+    for query in [Query { top: 1, tail_sizes: [size] }, Query { top: size, tail_sizes: [1] }] {
+      exact = answer(whole, query)
+      expect look(whole, query, by_line: false) == exact
+      if look(ledger, query, by_line: false) is some(figures) { expect figures == exact }
+    }
+  }
 }
 
 test "the largest losses are averaged exactly" {

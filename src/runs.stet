@@ -480,7 +480,8 @@ pub fn report_so_far(path: Path, question: Question) -> Report {
     }
   }
 
-  exact = figures.answer(run.ledger, query) else fail Problem.too_few_kept(query.depth())
+  exact =
+    figures.look(run.ledger, query, question.by_line) else fail Problem.too_few_kept(query.depth())
   by_line = if question.by_line {
     Breakdown.new(run.ledger, run.settings.model, query)
   } else {

@@ -26,10 +26,12 @@ pub spec fn is_tail_kept(ledger: Ledger, sorted: [Year], size: Int) -> Bool {
 // Whether a tail can be measured with no replay. To split it by line takes its very years.
 // Otherwise it takes only their losses, so a kept year can stand in for a discarded one that ties.
 pub spec fn is_tail_known(ledger: Ledger, sorted: [Year], size: Int, by_line: Bool) -> Bool {
-  if by_line { return is_tail_kept(ledger, sorted, size) }
-  size <= ledger.batches
-    .flat_map(batch => batch.kept)
-    .count(year => reaches_every_ceiling(year, ledger))
+  if by_line { is_tail_kept(ledger, sorted, size) } else { size <= known_losses(ledger) }
+}
+
+// How many kept years have a loss as large as the highest ceiling. With no ceiling, that's all.
+spec fn known_losses(ledger: Ledger) -> Int {
+  ledger.batches.flat_map(batch => batch.kept).count(year => reaches_every_ceiling(year, ledger))
 }
 
 // Whether a year's loss is as large as every ceiling's.
@@ -107,6 +109,92 @@ pub fn assess(ledger: Ledger, size: Count) -> Assessment {
   :exact(worst)
 }
 
+// The top of a run's ranking, as far as the kept years give its losses. The first `ranked` of
+// `worst` are the very years. The rest tie with the highest ceiling, so they may be standing in for
+// earlier years that were discarded.
+pub data Known { worst: List<Year>, ranked: Size }
+
+// Finds all that's known of a finished run's ranking, with no replay.
+pub fn Known.new(ledger: Ledger) -> Known {
+  claim result.ranked <= result.worst.size
+
+  // It has the years, and then the losses, that sorting every simulated year would give.
+  claim every losses: List<Loss>, sorted: List<Year> {
+    if ledger.records(losses) and is_sorted_run(sorted, losses) {
+      result.worst[..result.ranked].is_prefix_of(sorted) and has_losses_of(result.worst, sorted)
+    }
+  }
+
+  // It goes as far as the kept years allow, and no further.
+  claim every losses: List<Loss>, sorted: List<Year>, size: Count {
+    if ledger.records(losses) and is_sorted_run(sorted, losses) {
+      is_tail_kept(ledger, sorted, size) == (size <= result.ranked)
+    }
+  }
+
+  claim result.worst.size == known_losses(ledger)
+
+  ceiling = highest_ceiling(ledger.batches)
+  var worst = kept_years(ledger)
+  least = ceiling?.loss else 0
+  prove every year in worst { (year.loss >= least) == reaches_every_ceiling(year, ledger) }
+  proof count_same(worst, year => year.loss >= least, year => reaches_every_ceiling(year, ledger))
+  worst.retain(year => year.loss >= least)
+  sort_worst_first(edit worst)
+  ranked = worst.partition_point(year => not is_under(year, ceiling))
+
+  prove every losses: List<Loss>, sorted: List<Year> {
+    if ledger.records(losses) and is_sorted_run(sorted, losses) {
+      worst[..ranked].is_prefix_of(sorted)
+        and has_losses_of(worst, sorted)
+        and sorted.get(ranked) == ceiling
+        and is_tail_kept(ledger, sorted, ranked)
+        and not is_tail_kept(ledger, sorted, ranked + 1)
+    }
+  } by {
+    prove is_ranked(worst) and every year in worst { sorted.has(year) }
+    prove every rank, year in worst { (rank < ranked) == not is_under(year, ceiling) }
+    prove every year in sorted { worst.has(year) or is_under(year, ceiling) } by {
+      prove ledger.counts(year.index)
+      prove any batch in ledger.batches { batch.kept.has(year) or is_under(year, batch.ceiling) }
+    }
+
+    prove if ceiling is some(year) { sorted.has(year) }
+    ceiling_comes_next(worst, ranked, ceiling, sorted)
+    prove every rank, year in worst { rank < sorted.size and year.loss == sorted[rank].loss } by {
+      ranks_no_higher(worst, sorted, rank)
+    }
+
+    kept_down_to_the_ceiling(ledger, losses, sorted, ranked)
+  }
+
+  Known { worst, ranked }
+}
+
+// Whether these years have the losses that `sorted` starts with.
+pub spec fn has_losses_of(worst: [Year], sorted: [Year]) -> Bool {
+  worst.size <= sorted.size and every rank, year in worst { year.loss == sorted[rank].loss }
+}
+
+spec fn is_highest_ceiling(highest: Year?, batches: [Batch]) -> Bool {
+  (highest is none or any batch in batches { batch.ceiling == highest })
+    and every batch in batches {
+      if batch.ceiling is some(ceiling) { is_under(ceiling, highest) }
+    }
+}
+
+// Returns the worst year that was discarded, if any was.
+fn highest_ceiling(batches: [Batch]) -> Year? {
+  claim is_highest_ceiling(result, batches)
+
+  var highest: Year? = none
+  for batch in batches {
+    if batch.ceiling is some(ceiling) and not is_under(ceiling, highest) { highest = ceiling }
+  }
+
+  highest
+}
+
 // Whether a batch's kept years are its own, with none twice.
 spec fn keeps_its_own(batch: Batch) -> Bool {
   is_distinct(batch.kept)
@@ -114,6 +202,7 @@ spec fn keeps_its_own(batch: Batch) -> Bool {
 }
 
 fn kept_years(ledger: Ledger) -> List<Year> {
+  claim result == ledger.batches.flat_map(batch => batch.kept)
   claim every batch in ledger.batches {
     every year in batch.kept { result.has(year) }
   }
@@ -220,4 +309,28 @@ proof fn has_the_start(known: [Year], sorted: [Year], count: Int) {
   decreases count
 
   if count > 0 { has_the_start(known, sorted, count - 1) }
+}
+
+// If `known` has every year above a ceiling, `sorted` starts with those, and then has the ceiling.
+proof fn ceiling_comes_next(known: [Year], above: Int, ceiling: Year?, sorted: [Year]) {
+  require is_ranked(known), is_ranked(sorted), 0 <= above <= known.size
+  require every year in known { sorted.has(year) }
+  require every year in sorted { known.has(year) or is_under(year, ceiling) }
+  require every rank, year in known { (rank < above) == not is_under(year, ceiling) }
+  require if ceiling is some(year) { sorted.has(year) }
+  claim known[..above].is_prefix_of(sorted) and sorted.get(above) == ceiling
+
+  if above > 0 { same_start(known, sorted, above, above) }
+  if above < sorted.size { prove is_under(sorted[above], ceiling) }
+}
+
+// The highest ceiling is the first year of the ranking that wasn't kept.
+proof fn kept_down_to_the_ceiling(ledger: Ledger, losses: [Loss], sorted: [Year], rank: Int) {
+  require ledger.records(losses), is_sorted_run(sorted, losses), 0 <= rank <= sorted.size
+  require is_highest_ceiling(sorted.get(rank), ledger.batches)
+  claim is_tail_kept(ledger, sorted, rank) and not is_tail_kept(ledger, sorted, rank + 1)
+
+  if rank < sorted.size {
+    prove any batch in ledger.batches { batch.discarded(sorted[rank]) }
+  }
 }
