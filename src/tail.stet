@@ -137,7 +137,6 @@ pub fn Known.new(ledger: Ledger) -> Known {
   ceiling = highest_ceiling(ledger.batches)
   var worst = kept_years(ledger)
   least = ceiling?.loss else 0
-  prove every year in worst { (year.loss >= least) == reaches_every_ceiling(year, ledger) }
   proof count_same(worst, year => year.loss >= least, year => reaches_every_ceiling(year, ledger))
   worst.retain(year => year.loss >= least)
   sort_worst_first(edit worst)
@@ -153,13 +152,11 @@ pub fn Known.new(ledger: Ledger) -> Known {
     }
   } by {
     prove is_ranked(worst) and every year in worst { sorted.has(year) }
-    prove every rank, year in worst { (rank < ranked) == not is_under(year, ceiling) }
     prove every year in sorted { worst.has(year) or is_under(year, ceiling) } by {
       prove ledger.counts(year.index)
       prove any batch in ledger.batches { batch.kept.has(year) or is_under(year, batch.ceiling) }
     }
 
-    prove if ceiling is some(year) { sorted.has(year) }
     ceiling_comes_next(worst, ranked, ceiling, sorted)
     prove every rank, year in worst { rank < sorted.size and year.loss == sorted[rank].loss } by {
       ranks_no_higher(worst, sorted, rank)
@@ -321,7 +318,6 @@ proof fn ceiling_comes_next(known: [Year], above: Int, ceiling: Year?, sorted: [
   claim known[..above].is_prefix_of(sorted) and sorted.get(above) == ceiling
 
   if above > 0 { same_start(known, sorted, above, above) }
-  if above < sorted.size { prove is_under(sorted[above], ceiling) }
 }
 
 // The highest ceiling is the first year of the ranking that wasn't kept.
@@ -329,8 +325,4 @@ proof fn kept_down_to_the_ceiling(ledger: Ledger, losses: [Loss], sorted: [Year]
   require ledger.records(losses), is_sorted_run(sorted, losses), 0 <= rank <= sorted.size
   require is_highest_ceiling(sorted.get(rank), ledger.batches)
   claim is_tail_kept(ledger, sorted, rank) and not is_tail_kept(ledger, sorted, rank + 1)
-
-  if rank < sorted.size {
-    prove any batch in ledger.batches { batch.discarded(sorted[rank]) }
-  }
 }
