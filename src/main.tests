@@ -390,6 +390,34 @@ test "a command stays in one folder, whenever another run takes that folder's na
   })
 }
 
+// What a writer leaves if it's killed while it saves a batch.
+const leftover = ".0000000000041.batch.0123456789abcdef.saving~"
+
+test "a command that waits for a busy folder carries on in it, and clears leftovers only there"
+    with scenarios {
+  (command, is_replaced) = (each("run r --years 150", wide_report), each(false, true))
+  with_tool(() => {
+    for folder in ["r", "twin", "next"] {
+      _ = succeed(start.replace(" r ", " {folder} "))
+      write_file("{folder}/{leftover}", "half")
+    }
+
+    waiting = main_host().run_function(() => {
+      _held = io.lock("r/")
+      process = start_command(command)
+      expect process.wait_for_exit(1s) is none
+      rename("r", "old")
+      if is_replaced { rename("next", "r") }
+      process
+    })
+
+    expect waiting.wait_for_exit(1m) == 0
+    expect waiting.stdout() == succeed(command.replace(" r ", " twin ")).stdout
+    expect read_file_bytes("old/{leftover}") is none
+    if is_replaced { expect contents("r/{leftover}") == "half".bytes }
+  })
+}
+
 test "two models that race for a new folder aren't mixed" with scenarios {
   with_tool(() => check_concurrent(start, start.replace("model.json", "edited.json"), busy: [
     "another process",

@@ -1,5 +1,7 @@
 #!/usr/bin/env python3
 """Kills, stops and races the built program, and compares its report with an undisturbed run's."""
+import contextlib
+import fcntl
 import glob
 import json
 import os
@@ -127,3 +129,31 @@ finally:
 
 assert "3,000,000 of 3,000,000 years" in finish(["status", "moved"]).stdout
 assert finish(["report", "rough", *TAIL]).stdout == expected
+
+# So may it while a command waits for the lock, and the folder may be renamed too.
+LEFTOVER = ".0000000000001.batch.0123456789abcdef.saving~"
+for folder in ["rough", "moved"]:
+    open(f"{folder}/{LEFTOVER}", "w").close()
+
+
+def has_open(process, folder):
+    for handle in glob.glob(f"/proc/{process.pid}/fd/*"):
+        with contextlib.suppress(FileNotFoundError):
+            if os.path.samefile(handle, folder):
+                return True
+    return False
+
+
+held = os.open("rough", os.O_RDONLY)
+fcntl.flock(held, fcntl.LOCK_EX)
+waiting = start(["report", "latest", *TAIL])
+while not has_open(waiting, "rough"):
+    assert waiting.poll() is None, waiting.communicate()
+    time.sleep(0.001)
+time.sleep(0.5)
+os.remove("latest")
+os.symlink("moved", "latest")
+os.rename("rough", "renamed")
+os.close(held)
+assert waiting.communicate()[0] == expected
+assert [os.path.exists(f"{folder}/{LEFTOVER}") for folder in ["renamed", "moved"]] == [False, True]
