@@ -50,8 +50,26 @@ claim never uses files except [
   store.save_settings,
 ]
 
-// Every file is saved through an open folder, since a path may come to name another run's.
-claim never uses files except [files.read, io.make_folders, io.Folder.save, store.lock]
+// A path may come to name another run's folder. So a command opens just one folder to edit, and
+// from then on makes every change through that.
+claim never uses files except [
+  files.read,
+  io.make_folders,
+  io.Folder.open_to_edit,
+  io.Folder.lock,
+  io.Folder.save,
+  io.Folder.remove,
+  io.Folder.sync,
+]
+
+claim before io.make_folders(_, _) { io.Folder.open_to_edit never called }
+claim before io.Folder.open_to_edit(_) { io.Folder.open_to_edit never called }
+claim before io.Folder.save(folder, _, _, _, _) { is_own(folder) }
+claim before io.Folder.remove(folder, _, _) { is_own(folder) }
+
+spec fn is_own(folder: io.Folder) -> Bool {
+  io.Folder.open_to_edit(_) returned folder and io.Folder.lock(folder, shared: false) returned _
+}
 
 // Simulates years of insurance losses, and reports the worst of them exactly.
 type Command =

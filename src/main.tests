@@ -363,6 +363,20 @@ fn rename(from: Path, to: Path) {
   })
 }
 
+// Every file in a run's folder, with its contents.
+fn snapshot(folder: Str = "r") -> List<(Text, List<u8>)> {
+  main_host().edit_disk(disk => {
+    disk.files.filter_map((name, file) => if name.starts_with("{folder}/") {
+      (copy name, copy file)
+    } else {
+      none
+    })
+  })
+}
+
+// What a writer leaves if it's killed while it saves a batch.
+const leftover = ".0000000000041.batch.0123456789abcdef.saving~"
+
 test "a command stays in one folder, whenever another run takes that folder's name" with scenarios {
   (command, operation) = (each("run r --years 150", wide_report), each(1..=80))
   with_tool(() => {
@@ -390,8 +404,36 @@ test "a command stays in one folder, whenever another run takes that folder's na
   })
 }
 
-// What a writer leaves if it's killed while it saves a batch.
-const leftover = ".0000000000041.batch.0123456789abcdef.saving~"
+test "a command changes just the folder that it opened, whenever that's moved" with scenarios {
+  (command, is_replaced) = (each("run r --years 150", wide_report), each(false, true))
+  operation = each(1..=90)
+  with_tool(() => {
+    _ = succeed(start)
+    _ = succeed("run next --model edited.json --years 150")
+    for folder in ["r", "next"] { write_file("{folder}/{leftover}", "half") }
+    (outcome, moved) = sim.pause_at_file_operation(
+      operation,
+      1m,
+      () => run_command(command),
+      _ => {
+        rename("r", "old")
+        if is_replaced { rename("next", "r") }
+        (snapshot("old"), snapshot("r"))
+      },
+    )
+
+    if operation == 90 { expect moved is none }  // So no operation was left out.
+    (own, other) = moved else return
+
+    // Until the command has opened a folder, it may find the other one there, or none.
+    if outcome.stdout.starts_with(heading) {
+      expect snapshot("r") == other and read_file_bytes("old/{leftover}") is none
+    } else {
+      expect snapshot("old") == own and read_file_bytes("old/{leftover}") is not none
+      expect (outcome.exit_code == 0) == is_replaced
+    }
+  })
+}
 
 test "a command that waits for a busy folder carries on in it, and clears leftovers only there"
     with scenarios {
@@ -998,17 +1040,6 @@ test "an early look by line needs the line totals of just the years so far" with
     remove_file(second_batch)
     expect last_table(succeed("report r --so-far --top 2 --tail 2 --by-line").stdout)
       == expected_lines(example, 1, 40, [2])
-  })
-}
-
-// Every file in the run's folder, with its contents.
-fn snapshot() -> List<(Text, List<u8>)> {
-  main_host().edit_disk(disk => {
-    disk.files.filter_map((name, file) => if name.starts_with("r/") {
-      (copy name, copy file)
-    } else {
-      none
-    })
   })
 }
 
