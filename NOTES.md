@@ -16,8 +16,8 @@ None.
 6. I don't wait for the replay of a batch that has nothing to add to my tail. The one exception is
    a batch that was saved without its lines' totals, which `--by-line` replays once.
 7. A replay keeps little more than my tail needs, even when many years have the same loss.
-8. A command never writes in another run's folder, even if mine is renamed or a link to it is
-   pointed elsewhere meanwhile. It carries on in the folder that it opened.
+8. A command changes nothing in any folder but the one that it opened, even if it had to wait. If
+   mine is renamed or a link to it is pointed elsewhere meanwhile, it carries on in that folder.
 9. Each line's figures are those I'd get by drawing every year by line and sorting the years by their
    whole loss, whatever the batch sizes, extensions and kills.
 10. The parts add up exactly: a year's claims to its loss, and the lines to the report's sum, average
@@ -66,6 +66,8 @@ None.
 - A damaged, renamed or foreign batch file stops every command until it's removed. Files in the
   folder that aren't `run.settings` or `*.batch` are ignored. The folder may be reached through a
   link, but those files can't be links.
+- `run`, and `report` without `--so-far`, clear the `.*.saving~` files that killed saves left in their
+  folder. One that's still being saved, or that can't be removed, is left.
 - The checksum only catches accidents. A batch that's changed along with its checksum can give a
   wrong report, with no warning, or a panic.
 - An extension goes by the model version alone, and replays no old batch. A build that draws

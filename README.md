@@ -130,6 +130,8 @@ those years, even if later ones would give the same figures.
 - A batch is saved only in the folder that was locked and then read, and only after it was checked
   against the run's other batches. Those never share a year, and all carry the same model version
   and seed.
+- A command opens at most one folder to edit, and from then on changes files only through that, after
+  it has taken the lock. It removes no file but those whose names end in `.saving~`.
 - `run` goes by `--seed`, `--years` and `--keep`, or by the saved value if one is left out. That it
   follows `--batch-years` is only tested. It refuses to resume with another model version or seed.
 - `run` never simulates a committed year again, and succeeds only once every year is committed.
@@ -182,6 +184,7 @@ those years, even if later ones would give the same figures.
   to the drawing that leaves the version alone is likely to be seen.
 - That every batch in the folder is found, that files survive kills, power cuts and failing disks,
   that the lock is held for as long as a command writes, and that `status` can look meanwhile.
+- That a command carries on when its folder is renamed, and that it clears a killed writer's leftovers.
 - That a replay keeps little more than the tail needs, and that two replays of a batch are enough
   for a report.
 - That older folders open, that a batch's line totals are added only once, and that `--by-line`

@@ -65,7 +65,9 @@ claim never uses files except [
 claim before io.make_folders(_, _) { io.Folder.open_to_edit never called }
 claim before io.Folder.open_to_edit(_) { io.Folder.open_to_edit never called }
 claim before io.Folder.save(folder, _, _, _, _) { is_own(folder) }
-claim before io.Folder.remove(folder, _, _) { is_own(folder) }
+
+// It removes nothing but a save's temporary files.
+claim before io.Folder.remove(folder, name, _) { is_own(folder) and name.ends_with(".saving~") }
 
 spec fn is_own(folder: io.Folder) -> Bool {
   io.Folder.open_to_edit(_) returned folder and io.Folder.lock(folder, shared: false) returned _

@@ -365,13 +365,15 @@ fn rename(from: Path, to: Path) {
 
 // Every file in a run's folder, with its contents.
 fn snapshot(folder: Str = "r") -> List<(Text, List<u8>)> {
-  main_host().edit_disk(disk => {
-    disk.files.filter_map((name, file) => if name.starts_with("{folder}/") {
-      (copy name, copy file)
-    } else {
-      none
+  main_host()
+    .edit_disk(disk => {
+      disk.files.filter_map((name, file) => if name.starts_with("{folder}/") {
+        (copy name, copy file)
+      } else {
+        none
+      })
     })
-  })
+    .sorted()
 }
 
 // What a writer leaves if it's killed while it saves a batch.

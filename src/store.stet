@@ -3,7 +3,7 @@
 // A command opens the folder once, and stays in it even if its path comes to name another.
 import bytes { Bytes }
 import crc
-import file_changes
+import file_trees
 import io
 import ./batches { Batch, Origin }
 import ./model { Model }
@@ -40,6 +40,10 @@ pub Problem is Shown {
 const settings_name = "run.settings"
 const batch_suffix = ".batch"
 
+// How std ends the name of a save's temporary file, and the byte of it that the save keeps locked.
+const temp_suffix = ".saving~"
+const temp_lock_offset = 1 << 62
+
 // Long enough for a quick report to finish, or for a killed process to let go.
 const lock_wait = 3s
 
@@ -56,11 +60,24 @@ pub fn lock(path: Path) -> (io.Folder, io.Lock) {
   folder = io.Folder.open_to_edit(path)
   held = folder.lock(wait: lock_wait) catch io.Error { reason: :busy, .. } { fail Problem.busy }
 
-  // A writer that was killed may have left half a file, or a name that isn't on the disk yet. Only
-  // files that nobody is using are removed, so it does no harm if the path has changed hands.
-  _ = file_changes.remove_temps(path)
+  // A writer that was killed may have left half a file, or a name that isn't on the disk yet.
+  for name in folder.list_names() {
+    // One that can't be removed is ignored, so a folder that can't be written still gives reports.
+    remove_if_leftover(folder, name) catch _ {}
+  }
+
   folder.sync()
   (folder, held)
+}
+
+// Removes a save's temporary file, unless some program is still saving it. std's `remove_temps`
+// won't do, since it goes by the folder's path.
+fn remove_if_leftover(folder: io.Folder, name: Str) {
+  if not (name.ends_with(temp_suffix) and file_trees.is_unfinished(name)) { return }
+  file = folder.open(name)
+  if Disk.is_locked(file.handle, temp_lock_offset, 1) is :unlocked {
+    folder.remove(name, durable: false)
+  }
 }
 
 // This needs no lock. The settings are read last, so they cover all the batches that were found,

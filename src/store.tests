@@ -1,3 +1,4 @@
+import file_details
 import system { FakeDisk }
 import ./batches { summarize }
 import ./plain { origin }
@@ -65,4 +66,38 @@ test "a second writer is kept out" {
   save_run()
   _held = lock("r")
   expect lock("r") fails Problem.busy
+}
+
+test "a writer clears what a killed save left, and nothing that only looks like it" {
+  save_run()
+  for name in [".notes.saving~", ".partial-tree-of-notes"] { io.save("r/{name}", "not ours") }
+  io.make_folders("r/.folder.0123456789abcdef.saving~")
+  file_details.make_symlink("run.settings", "r/.link.0123456789abcdef.saving~")
+  before = io.list_names("r")
+
+  Fs.files["r/.run.settings.0123456789abcdef.saving~"] = []
+  _held = lock("r")
+  expect io.list_names("r") == before
+}
+
+test "a save's real temporary file is cleared only once nobody is saving it" {
+  save_run()
+  var temporary = ""
+  folder().save_with("notes.txt", add => {
+    add("not ours")
+    temporary = io.list_names("r")[0]
+    _held = lock("r")
+  })
+
+  expect io.read_text("r/notes.txt") == "not ours"
+  Fs.files["r/{temporary}"] = []
+  _held = lock("r")
+  expect io.list_names("r") == ["0000000000001.batch", "notes.txt", settings_name]
+}
+
+test "a leftover that can't be removed doesn't stop a writer" {
+  save_run()
+  Fs.files["r/.run.settings.0123456789abcdef.saving~"] = []
+  file_details.chmod("r", 0o555)
+  expect lock("r") succeeds
 }
