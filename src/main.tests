@@ -68,7 +68,7 @@ test "another model or seed, or a shorter run, is refused and changes nothing" w
 test "a batch that's copied in from another run is refused" with scenarios {
   (options, reason) = each(
     ("--model edited.json", "it comes from another model version"),
-    ("--model model.json --seed 2", "it comes from another seed"),
+    ("--model model.json --seed 2", "it comes from another seed, namely seed 2"),
     ("--model model.json --batch-years 20", "another batch has some of its years"),
   )
   with_tool(() => {
@@ -93,16 +93,34 @@ test "another model's batch beyond the end of the run isn't taken for committed 
 }
 
 test "a damaged file stops the run, and is made again once it's removed" with scenarios {
-  name = each("0000000000041.batch", "run.settings")
+  (name, advice) = each(
+    ("0000000000041.batch", ""),
+    ("run.settings", ", given the same --model, --years and --seed. The first batch has seed 1"),
+  )
   with_tool(() => {
     _ = succeed(start)
     intact = contents("r/{name}")
     write_file("r/{name}", intact[1..])
     expect run_command(start)
-      == refusal("\"{name}\" is damaged. Remove it, and `run` will make it again")
+      == refusal("\"{name}\" is damaged. Remove it, and `run` will make it again{advice}")
     remove_file("r/{name}")
     _ = succeed(start)
     expect contents("r/{name}") == intact
+  })
+}
+
+test "damaged settings give the first batch's seed, and so does a run with another" with scenarios {
+  with_tool(() => {
+    run_layer()
+    write_file("r/run.settings", "junk\n")
+    expect run_command("status r") == refusal(
+      "\"run.settings\" is damaged. Remove it, and `run` will make it again, given the same --model, --years and --seed. The first batch has seed 77"
+    )
+
+    remove_file("r/run.settings")
+    expect run_command("run r --model m.json --years 1000000") == refusal(
+      "\"0000000000001.batch\" can't be part of this run, as it comes from another seed, namely seed 77"
+    )
   })
 }
 
