@@ -124,6 +124,34 @@ test "damaged settings give the first batch's seed, and so does a run with anoth
   })
 }
 
+// The last word of a message, if that's given as a seed.
+fn seed_in(message: Str) -> Int? {
+  [.., "seed", number] = message.words().list() else return none
+  number.to_int()
+}
+
+test "a run with damaged settings is recovered with just the seed that the messages give" (
+  seed: Int,
+  is_lost: [Bool; 3],
+) with scenarios {
+  with_tool(() => {
+    status = succeed("{start} --seed {seed}").stdout
+    for i, year in ["01", "41", "81"] {
+      if is_lost[i] { remove_file("r/00000000000{year}.batch") }
+    }
+
+    write_file("r/run.settings", "junk")
+    advice = run_command(each("status r", "report r", "run r")).stderr
+    expect ["--model", "--years", "--seed"].all(option => advice.contains(option))
+    expect (seed_in(advice) is none) == is_lost.all(lost => lost)
+    told = seed_in(advice) else return
+
+    remove_file("r/run.settings")
+    expect seed_in(run_command("{start} --seed {told ^ 1}").stderr) == told
+    expect succeed("{start} --seed {told}").stdout == status
+  })
+}
+
 test "mistakes on the command line" with scenarios {
   with_tool(() => {
     expect run_command("run r --years 5") == refusal("a new run needs --model and --years")
