@@ -74,8 +74,9 @@ None.
   differently in a way that the version misses would mix its years with the old ones, and that would
   be noticed only when old years are drawn again.
 - `run.settings` has the run's only copy of the model. If it's lost, `run` makes it again only from
-  the same model and seed, and nothing says what the seed was. With another seed, the run's own
-  batches are refused as foreign.
+  the same model and seed. The message for damaged settings asks for the same `--model`, `--years` and
+  `--seed`, and gives the first batch's seed if there's a batch. With another seed, the run's own
+  batches are refused as foreign, and that refusal gives the batch's seed too.
 - Every command holds all the kept years in memory. With the defaults a report takes about 0.6 GB for
   each billion years, so memory runs out long before the limit of 10^12 years.
 - The limits are 10^12 years in a run, 10^8 in a batch, 10^9 claims a year in a line, 10^15 for an

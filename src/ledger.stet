@@ -15,12 +15,24 @@ pub type Ledger {
     @batches[i].span.end <= @batches[j].span.start
   }
 
-pub table Refusal | reason: LogLine {
-  other_version   | "it comes from another model version"
-  other_seed      | "it comes from another seed"
-  past_the_end    | "it has years beyond the end of the run"
-  counted_already | "another batch has some of its years"
-  not_repeated    | "it gave different losses"
+// Why a batch wasn't let in. `other_seed` holds that batch's own seed.
+pub type Refusal =
+  | other_version
+  | other_seed(seed: Int)
+  | past_the_end
+  | counted_already
+  | not_repeated
+
+pub Refusal is Shown {
+  fn text(self) -> LogLine {
+    match self {
+      :other_version => "it comes from another model version"
+      :other_seed(seed) => "it comes from another seed, namely seed {seed}"
+      :past_the_end => "it has years beyond the end of the run"
+      :counted_already => "another batch has some of its years"
+      :not_repeated => "it gave different losses"
+    }
+  }
 }
 
 pub fn Ledger.new(take origin: Origin, years: Count) -> Ledger {
@@ -78,7 +90,7 @@ pub fn Ledger.add(edit self, take batch: Batch) {
   }
 
   if batch.origin.model_version != @origin.model_version { fail Refusal.other_version }
-  if batch.origin.seed != @origin.seed { fail Refusal.other_seed }
+  if batch.origin.seed != @origin.seed { fail Refusal.other_seed(batch.origin.seed) }
   if batch.span.end > @years { fail Refusal.past_the_end }
 
   at = @batches.partition_point(other => other.span.end <= batch.span.start)

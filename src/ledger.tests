@@ -54,7 +54,11 @@ test "a batch from another model version or seed is refused" {
     origin: Origin { ..origin, model_version: "new" },
   }) fails :other_version
 
-  expect ledger.add(Batch { ..batch(0, 5), origin: Origin { ..origin, seed: 2 } }) fails :other_seed
+  expect ledger.add(Batch {
+    ..batch(0, 5),
+    origin: Origin { ..origin, seed: 2 },
+  }) fails :other_seed(2)
+
   expect ledger.batches.is_empty()
 }
 

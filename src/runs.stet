@@ -70,8 +70,8 @@ pub Problem is Shown {
         "{name} has no line totals, and --so-far replays no batch, so leave out --by-line"
       :too_short(last_year) =>
         "year {last_year} is committed already, so --years can't be less than that"
-      :refused(name, why) => "{name} can't be part of this run, as {why.reason}"
-      :replay_refused(name, why) => "the replay of {name} can't be used, as {why.reason}"
+      :refused(name, why) => "{name} can't be part of this run, as {why}"
+      :replay_refused(name, why) => "the replay of {name} can't be used, as {why}"
     }
   }
 }

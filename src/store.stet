@@ -25,13 +25,22 @@ Settings is Bytes { is_saved = true }
 
 pub data Contents { settings: Settings?, batches: List<Batch> }
 
-pub type Problem = busy | damaged(name: Text) | misnamed(name: Text)
+pub type Problem =
+  | busy
+  | damaged(name: Text)
+  | damaged_settings(seed: Int?)  // The seed is the first batch's, if there's a batch.
+  | misnamed(name: Text)
 
 pub Problem is Shown {
   fn text(self) -> LogLine {
     match self {
       :busy => "another process is working on this run"
       :damaged(name) => "{name} is damaged. Remove it, and `run` will make it again"
+      :damaged_settings(seed) => {
+        var advice: LogLine = "{settings_name} is damaged. Remove it, and `run` will make it again, given the same --model, --years and --seed"
+        if seed is some(known) { advice.add(". The first batch has seed {known}") }
+        advice
+      }
       :misnamed(name) => "{name} doesn't hold the years that its name says, so remove it"
     }
   }
@@ -101,7 +110,8 @@ pub fn read(folder: io.Folder) -> Contents {
     return Contents { settings: none, batches }
   }
 
-  settings = decode<Settings>(saved) else fail Problem.damaged(settings_name)
+  settings =
+    decode<Settings>(saved) else fail Problem.damaged_settings(batches.first()?.origin.seed)
   Contents { settings, batches }
 }
 

@@ -43,16 +43,19 @@ test "batches read back in order, up to the last year that a run can have" {
 
 test "a flipped bit or a cut anywhere in a file is noticed" {
   save_run()
-  name = each("0000000000001.batch", settings_name)
+  (name, problem) = each(
+    ("0000000000001.batch", Problem.damaged("0000000000001.batch")),
+    (settings_name, Problem.damaged_settings(origin.seed)),
+  )
   intact = io.read("r/{name}")
   for at in 0..intact.size {
     Fs.files["r/{name}"] = copy intact[..at]
-    expect read(folder()) fails Problem.damaged(name)
+    expect read(folder()) fails Problem(problem)
 
     var flipped = copy intact
     flipped[at] ^= u8(1) << (at % 8)
     Fs.files["r/{name}"] = flipped
-    expect read(folder()) fails Problem.damaged(name)
+    expect read(folder()) fails Problem(problem)
   }
 }
 
