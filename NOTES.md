@@ -27,6 +27,7 @@ None.
     year comes out with another loss.
 13. An early look never changes my folder, never waits for my run, and never makes my run wait.
 14. The figures of an unfinished run are always marked "so far".
+15. The sizes that a refused look names are answered on the same batches, and larger ones aren't.
 
 ## Other rules that a user would notice
 
@@ -56,6 +57,8 @@ None.
 - `--so-far` never replays, even in memory or on a finished run. So it refuses a question beyond the
   limit in README.md, or `--by-line` when a batch of the years so far has no line totals. A `--top`
   that's longer than the years so far lists them all only if all were kept.
+- The tail that a refused look names allows for `--by-line` if that was given. It names `--keep`, and
+  no sizes, if even `--tail 1 --top 1` would be refused.
 - Batches after the first uncommitted year play no part in an early look's figures.
 - Rule 14 is about reports. `year` has no mark, since a committed year's figures are final.
 - A replay keeps the batch's expected share of the tail, plus a quarter and 32 more years. If more

@@ -83,8 +83,9 @@ It takes no lock, writes nothing and replays no batch, but its figures are still
 limit. It answers a tail if at least that many kept years have a loss as large as the highest ceiling
 of the years so far, or if nothing was discarded. `--top`, and tails with `--by-line`, need their very
 years kept, which among equal losses are the earliest. Beyond that limit, it exits with 1 and prints
-no figures. Ask for less then, or give the run a larger `--keep` from the start. The defaults keep
-enough for a tail of about 1%.
+no figures. Its message then gives the most that it would answer, as in `--tail 12000 --top 2278`, or
+names `--keep` if that's nothing. To see further, give the run a larger `--keep` from the start. The
+defaults keep enough for a tail of about 1%.
 
 **Older folders** still open, resume and extend. Their batches have no line totals, so the first
 `--by-line` replays each of them once, and `plan --by-line` lists them. Until then,
@@ -152,7 +153,9 @@ those years, even if later ones would give the same figures.
 - Each line's sums equal those from drawing every year by line and sorting the years by their whole
   loss. Its averages and mean are rounded as NOTES.md says, and are less than a unit off. The lines
   add up to the report's sum, average and mean.
-- An early look says that too few years were kept only if the question is beyond the limit above.
+- An early look says that too few years were kept only if the question is beyond the limit above,
+  and answers none that is. The tail and the list that it then works out for its message are the
+  longest within that limit, on the same batches.
 - A batch is replayed only if it discarded a year that the report needs, or has no line totals for
   `--by-line`. After the replays, every ceiling ranks below those years, and the report has its
   figures.

@@ -26,6 +26,17 @@ pub spec fn Query.is_settled(self, ledger: Ledger, sorted: [Year], by_line: Bool
     and every size in @tail_sizes { is_tail_known(ledger, sorted, size, by_line) }
 }
 
+// The longest tail and the longest list that the kept years can answer.
+pub data Reach { tail: Size, top: Size }
+
+// Whether the queries that are settled are just those that go no further than this.
+pub spec fn Reach.is_limit_of(self, ledger: Ledger, sorted: [Year], by_line: Bool) -> Bool {
+  @top <= @tail <= sorted.size and every query: Query {
+    query.is_settled(ledger, sorted, by_line)
+      == (query.top <= @top and every size in query.tail_sizes { size <= @tail })
+  }
+}
+
 // Whether `average` is `sum / count` to the nearest whole unit, with halves going up.
 pub spec fn is_average(average: Int, sum: Int, count: Int) -> Bool {
   (2 * average - 1) * count <= 2 * sum < (2 * average + 1) * count
@@ -68,18 +79,25 @@ pub fn answer(ledger: Ledger, query: Query) -> Figures? {
   Figures.new(ledger, query, worst)
 }
 
-// Like `answer`, but with no need for a discarded year that only ties with a tail's last loss.
-pub fn look(ledger: Ledger, query: Query, by_line: Bool) -> Figures? {
+// Like `answer`, but with no need for a discarded year that only ties with a tail's last loss. It
+// fails with the most that it would answer.
+pub fn look(ledger: Ledger, query: Query, by_line: Bool) -> Figures {
   claim every losses: List<Loss>, sorted: List<Year> {
     if ledger.records(losses) and is_sorted_run(sorted, losses) {
-      (result is not none) == query.is_settled(ledger, sorted, by_line)
-        and if result is some(figures) { are_exact(figures, query, losses, sorted) }
+      succeeds == query.is_settled(ledger, sorted, by_line)
+        and if succeeds { are_exact(result, query, losses, sorted) }
+    }
+  }
+
+  claim every reach: Reach, losses: List<Loss>, sorted: List<Year> {
+    if fails reach and ledger.records(losses) and is_sorted_run(sorted, losses) {
+      reach.is_limit_of(ledger, sorted, by_line)
     }
   }
 
   known = Known.new(ledger)
-  longest_tail = if by_line { known.ranked } else { known.worst.size }
-  if query.top > known.ranked or query.depth() > longest_tail { return none }
+  reach = Reach { tail: if by_line { known.ranked } else { known.worst.size }, top: known.ranked }
+  if query.top > reach.top or query.depth() > reach.tail { fail reach }
   Figures.new(ledger, query, known.worst)
 }
 

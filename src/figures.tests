@@ -24,11 +24,22 @@ test "there are no figures while any tail is in doubt" {
 test "a look takes a tied year for a tail's loss, but not for a list or a line" {
   // The 5 in year 2 was discarded, and ranks above the one that was kept.
   ledger = ledger_of([9, 5, 5, 0], batch_years: 2, keep: 1)
-  expect look(ledger, Query { top: 1, tail_sizes: [2] }, by_line: false)?.tails
+  expect look(ledger, Query { top: 1, tail_sizes: [2] }, by_line: false).tails
     == [Tail { size: 2, threshold: 5, sum: 14, average: 7 }]
-  expect look(ledger, Query { top: 1, tail_sizes: [2] }, by_line: true) is none
-  expect look(ledger, Query { top: 2, tail_sizes: [1] }, by_line: false) is none
-  expect look(ledger, Query { top: 1, tail_sizes: [3] }, by_line: false) is none
+  expect look(ledger, Query { top: 1, tail_sizes: [2] }, by_line: true) fails Reach {
+    tail: 1,
+    top: 1,
+  }
+
+  expect look(ledger, Query { top: 2, tail_sizes: [1] }, by_line: false) fails Reach {
+    tail: 2,
+    top: 1,
+  }
+
+  expect look(ledger, Query { top: 1, tail_sizes: [3] }, by_line: false) fails Reach {
+    tail: 2,
+    top: 1,
+  }
 }
 
 test "a look that's answered equals the report of a run that kept every year" (
@@ -43,7 +54,8 @@ test "a look that's answered equals the report of a run that kept every year" (
     for query in [Query { top: 1, tail_sizes: [size] }, Query { top: size, tail_sizes: [1] }] {
       exact = answer(whole, query)
       expect look(whole, query, by_line: false) == exact
-      if look(ledger, query, by_line: false) is some(figures) { expect figures == exact }
+      figures = look(ledger, query, by_line: false) catch _ { continue }
+      expect figures == exact
     }
   }
 }

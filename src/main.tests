@@ -1006,18 +1006,22 @@ test "an early look stops at a gap, and a longer --top lists all the years befor
   })
 }
 
-fn too_few_kept(size: Int) -> CommandResult {
+fn too_few_kept(tail: Int, top: Int) -> CommandResult {
   refusal(
-    "one of the {size} worst years so far wasn't kept, and --so-far replays no batch, so narrow --tail or --top"
+    if top == 0 {
+      "the worst year so far wasn't kept, and --so-far replays no batch, so an early look needs a run with a larger --keep"
+    } else {
+      "too few years were kept, and --so-far replays no batch, so ask for at most --tail {tail} --top {top}"
+    }
   )
 }
 
 test "an early look gives no figures that a discarded year would change" with scenarios {
   with_tool(() => {
     _ = succeed(start)
-    expect run_command("report r --so-far --top 1 --tail 6") == too_few_kept(6)
-    expect run_command("report r --so-far --top 6 --tail 1") == too_few_kept(6)
-    expect run_command("report r --so-far --top 500") == too_few_kept(100)
+    expect run_command("report r --so-far --top 1 --tail 6") == too_few_kept(4, 4)
+    expect run_command("report r --so-far --top 6 --tail 1") == too_few_kept(4, 4)
+    expect run_command("report r --so-far --top 500") == too_few_kept(4, 4)
 
     // It goes by what a plain report's replays have kept too.
     expect succeed("report r --top 6").stderr == "replayed 1 of 3 batches\n"
@@ -1069,6 +1073,27 @@ test "an early look answers a tail that ends among equal losses" with scenarios 
          1  342,197  64,373,927
 
       """
+  })
+}
+
+test "a refused look names the longest tail and list that it would answer" with scenarios {
+  with_tool(() => {
+    run_layer()
+    expect run_command("report r --so-far --tail 12001") == too_few_kept(12000, 2278)
+    expect run_command("report r --so-far --top 2279") == too_few_kept(12000, 2278)
+    expect run_command("report r --so-far --by-line") == too_few_kept(2278, 2278)
+    _ = succeed("report r --so-far --tail 12000 --top 2278")
+    _ = succeed("report r --so-far --tail 2278 --top 2278 --by-line")
+  })
+}
+
+test "a look names --keep if the worst year wasn't kept, even if one that ties with it was"
+    with scenarios {
+  with_tool(() => {
+    write_file("m.json", lumpy.replace(`"claims_per_year": 1,`, `"claims_per_year": 0,`))
+    _ = succeed("run r --model m.json --years 5 --keep 0")
+    _ = succeed("run r --years 10 --keep {each(0, 5)}")
+    expect run_command("report r --so-far --tail 1 --top 1") == too_few_kept(0, 0)
   })
 }
 
@@ -1133,9 +1158,12 @@ test "an early look equals drawing and sorting the years so far, just when they 
     depth = ranked.find_where(year => not kept.has(year)) else panic("no batch keeps every year")
     width = kept.count(year => year.loss >= ranked[depth].loss)
     before = snapshot()
-    expect run_command("report r --so-far --tail {width + 1} --top 1") == too_few_kept(width + 1)
-    for beyond in ["--tail 1 --top {depth + 1}", "--tail {depth + 1} --top 1 --by-line"] {
-      expect run_command("report r --so-far {beyond}") == too_few_kept(depth + 1)
+    for beyond in ["--tail {width + 1} --top 1", "--tail 1 --top {depth + 1}"] {
+      expect run_command("report r --so-far {beyond}") == too_few_kept(width, depth)
+    }
+
+    for beyond in ["--tail {depth + 1} --top 1", "--tail 1 --top {depth + 1}"] {
+      expect run_command("report r --so-far {beyond} --by-line") == too_few_kept(depth, depth)
     }
 
     if depth > 0 {

@@ -3,7 +3,7 @@ import io
 import tasks
 import ./batches { Batch, Origin, describes, summarize, true_replay_widens }
 import ./breakdown { Breakdown, all_have_true_lines, has_true_lines }
-import ./figures { Figures, Query, are_exact }
+import ./figures { Figures, Query, Reach, are_exact }
 import ./ledger { Ledger, Refusal }
 import ./model { Model }
 import ./quotas { Quota }
@@ -50,7 +50,7 @@ pub type Problem =
   | too_short(last_year: Index)
   | too_wide(size: Count, years: Count)
   | too_wide_so_far(size: Count, years: Count)
-  | too_few_kept(size: Count)
+  | too_few_kept(reach: Reach)
   | no_line_totals(name: Text)
   | refused(name: Text, why: Refusal)
   | replay_refused(name: Text, why: Refusal)
@@ -65,7 +65,8 @@ pub Problem is Shown {
       :too_wide(size, years) => "a tail of {size} years is longer than the run, which has {years}"
       :too_wide_so_far(size, years) =>
         "a tail of {size} years is longer than the run so far, which has {years}"
-      :too_few_kept(size) => "one of the {size} worst years so far wasn't kept, and --so-far replays no batch, so narrow --tail or --top"
+      :too_few_kept(reach) if reach.top == 0 => "the worst year so far wasn't kept, and --so-far replays no batch, so an early look needs a run with a larger --keep"
+      :too_few_kept(reach) => "too few years were kept, and --so-far replays no batch, so ask for at most --tail {reach.tail} --top {reach.top}"
       :no_line_totals(name) =>
         "{name} has no line totals, and --so-far replays no batch, so leave out --by-line"
       :too_short(last_year) =>
@@ -455,14 +456,23 @@ pub fn report_so_far(path: Path, question: Question) -> Report {
     }
   }
 
-  // It says that too few years were kept only if they don't settle the question.
-  claim every losses: List<Loss>, sorted: List<Year> {
-    if fails Problem.too_few_kept(_) {
+  // It says that too few years were kept only if they don't settle the question, and then it names
+  // the longest tail and list that they do.
+  claim every reach: Reach, losses: List<Loss>, sorted: List<Year> {
+    if fails Problem.too_few_kept(reach) {
       any Run.so_far(_) returned run {
         if run.is_true(losses, sorted) {
           not run.query(question).is_settled(run.ledger, sorted, question.by_line)
+            and reach.is_limit_of(run.ledger, sorted, question.by_line)
         }
       }
+    }
+  }
+
+  // It answers no question that goes further.
+  claim every losses: List<Loss>, sorted: List<Year> {
+    if succeeds and result.run.is_true(losses, sorted) {
+      result.run.query(question).is_settled(result.run.ledger, sorted, question.by_line)
     }
   }
 
@@ -480,8 +490,10 @@ pub fn report_so_far(path: Path, question: Question) -> Report {
     }
   }
 
-  exact =
-    figures.look(run.ledger, query, question.by_line) else fail Problem.too_few_kept(query.depth())
+  exact = figures.look(run.ledger, query, question.by_line) catch reach {
+    fail Problem.too_few_kept(reach)
+  }
+
   by_line = if question.by_line {
     Breakdown.new(run.ledger, run.settings.model, query)
   } else {

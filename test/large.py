@@ -68,6 +68,13 @@ assert ample[3] == "replayed 0 of 5 batches\n"
 # So does an early look, which needs only what was kept.
 assert report("ample --so-far --top 1000")[:3] == ample[:3]
 
+# If that's too little, it says how far it can go.
+command("run wide --model model.json --years 3000000 --batch-years 1000000")
+refused = subprocess.run([PROGRAM, "report", "wide", "--so-far"], capture_output=True, text=True)
+assert (refused.returncode, refused.stdout) == (1, ""), refused
+most = refused.stderr.split("at most ")[1]
+assert report(f"wide --so-far {most}")[:3] == report(f"wide {most}")[:3]
+
 # The 1% tail has about 1000 years from each batch, so about half of them kept too few.
 assert 200 < int(lean[3].split()[1]) < 300, lean[3]
 
@@ -75,7 +82,8 @@ assert 200 < int(lean[3].split()[1]) < 300, lean[3]
 # add those to the 120,000 years that were kept, and leave out the 9.85 million with no loss.
 write_model(0.015, limit=1_000_000)
 command("run tied --model model.json --years 10000000")
-assert report("tied")[1][0][:2] == [100_000, 1_000_000]
+look = report("tied --so-far")
+assert report("tied")[:3] == look[:3] and look[1][0][:2] == [100_000, 1_000_000]
 status = command("status tied").stdout
 assert int(status.replace(",", "").split()[-2]) < 150_000, status
 
