@@ -51,7 +51,9 @@ None.
   `report --by-line` or `year`.
 - A run keeps a copy of its model. If `--model` is left out, later edits to the file have no effect.
 - `--batch-years` and `--keep` can change from one `run` to the next, and apply only to new batches.
-- `--years` can be lowered, but not below the last committed year.
+- `--years` can be lowered, but not below the last committed year. That refusal says which batches to
+  remove. If a foreign or overlapping batch comes before those, it's refused first, since removing
+  them wouldn't be enough.
 - Without `--so-far`, `report` and `plan` refuse an unfinished run, and a tail that's longer than the
   run. A `--top` that's longer lists every year.
 - `--so-far` never replays, even in memory or on a finished run. So it refuses a question beyond the

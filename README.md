@@ -98,6 +98,11 @@ lost, and after Ctrl-C, SIGTERM or SIGHUP that gets 10 seconds to be committed. 
 any time. The exit code is 1 for a failure, 2 for a bad command line, and 75 if the folder stays busy
 for 3 seconds.
 
+**Taking back an extension.** `run` refuses a `--years` that's below a committed year, and removes no
+batch. Its message names the first batch file that holds a year beyond that length. Remove that file
+and the later batches, and the same command will work. A batch's name is its first year, so the later
+ones are those whose names sort after it.
+
 **Size.** It uses every core, or as many as `STET_CORES` says. On four, a billion years of the
 example take 52 seconds and 118 MB of disk, and the report takes 2 seconds and 570 MB of memory.
 `--by-line` adds about a second.
@@ -135,6 +140,9 @@ those years, even if later ones would give the same figures.
   it has taken the lock. It removes no file but those whose names end in `.saving~`.
 - `run` goes by `--seed`, `--years` and `--keep`, or by the saved value if one is left out. That it
   follows `--batch-years` is only tested. It refuses to resume with another model version or seed.
+- When it refuses `--years` as too short, it saves nothing, and the batch that it names is the first
+  that it read with a year beyond that length. That the command works once that batch and the later
+  ones are removed is only tested.
 - `run` never simulates a committed year again, and succeeds only once every year is committed.
 - An unfinished run gets no report without `--so-far`, and a report with it always says "so far".
 - An early look takes no lock, writes no file, never sleeps and replays no batch. It covers the

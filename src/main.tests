@@ -52,6 +52,12 @@ test "a run is made once, and an extension simulates only the new years" with sc
   })
 }
 
+fn too_short(last_year: Int, name: Str) -> CommandResult {
+  refusal(
+    "year {last_year} is committed already, so --years can't be less than that. This command will work once you remove {name} and the later batches"
+  )
+}
+
 test "another model or seed, or a shorter run, is refused and changes nothing" with scenarios {
   with_tool(() => {
     status = succeed(start).stdout
@@ -59,9 +65,53 @@ test "another model or seed, or a shorter run, is refused and changes nothing" w
       == refusal("this run was made with another model version, so use a new folder")
     expect run_command("run r --seed 2 --years 200")
       == refusal("this run was made with another seed, so use a new folder")
-    expect run_command("run r --years 99")
-      == refusal("year 100 is committed already, so --years can't be less than that")
+    expect run_command("run r --years 99") == too_short(100, "0000000000081.batch")
     expect succeed("status r").stdout == status
+  })
+}
+
+test "a shorter run is told the first batch with a year beyond it" with scenarios {
+  with_tool(() => {
+    run_layer()
+    expect run_command("run r --years 250000") == too_short(1_000_000, "0000000200001.batch")
+  })
+}
+
+test "an extension is taken back by removing the batch that's named and the later ones"
+    with scenarios {
+  (years, has_gap) = (each(1, 39, 40, 41, 80, 100, 101, 140, 149), each(false, true))
+  with_tool(() => {
+    _ = succeed(start)
+    _ = succeed("run r --years 150")
+    var spans: List<(Int, Int)> = [(1, 40), (41, 80), (81, 100), (101, 140), (141, 150)]
+    if has_gap {
+      remove_file(second_batch)
+      spans.remove(1)
+    }
+
+    beyond = spans.filter(span => span.1 > years).map(span => "{span.0.zero_pad(13)}.batch")
+    for name in beyond {
+      before = snapshot()
+      expect run_command("run r --years {years}") == too_short(150, name)
+      expect snapshot() == before
+      remove_file("r/{name}")
+    }
+
+    _ = succeed("run r --years {years}")
+    expect rows(succeed("report r --tail {years} --top {years}").stdout)
+      == expected_rows(example, 1, years, years)
+  })
+}
+
+test "a shorter run isn't told to remove batches while an earlier one would still stop it"
+    with scenarios {
+  with_tool(() => {
+    _ = succeed(start)
+    _ = succeed(start.replace(" r ", " other ") + " --seed 2")
+    write_file(second_batch, contents("other/0000000000041.batch"))
+    expect run_command("run r --years {each(50, 80)}") == refusal(
+      "\"0000000000041.batch\" can't be part of this run, as it comes from another seed, namely seed 2"
+    )
   })
 }
 

@@ -47,7 +47,7 @@ pub type Problem =
   | interrupted
   | unfinished(done: Int, years: Count)
   | not_committed(number: YearNumber)
-  | too_short(last_year: Index)
+  | too_short(last_year: Index, first_beyond: Text)
   | too_wide(size: Count, years: Count)
   | too_wide_so_far(size: Count, years: Count)
   | too_few_kept(reach: Reach)
@@ -69,8 +69,7 @@ pub Problem is Shown {
       :too_few_kept(reach) => "too few years were kept, and --so-far replays no batch, so ask for at most --tail {reach.tail} --top {reach.top}"
       :no_line_totals(name) =>
         "{name} has no line totals, and --so-far replays no batch, so leave out --by-line"
-      :too_short(last_year) =>
-        "year {last_year} is committed already, so --years can't be less than that"
+      :too_short(last_year, first_beyond) => "year {last_year} is committed already, so --years can't be less than that. This command will work once you remove {first_beyond} and the later batches"
       :refused(name, why) => "{name} can't be part of this run, as {why}"
       :replay_refused(name, why) => "the replay of {name} can't be used, as {why}"
     }
@@ -150,12 +149,30 @@ pub fn open(folder: io.Folder) -> Run {
   Run.new(saved else fail Problem.no_run, batches)
 }
 
+// Whether `name` is the first batch with a year beyond the run's end. It and all that come before
+// it are the run's own.
+spec fn is_first_beyond(name: Text, batches: [Batch], settings: Settings) -> Bool {
+  any at, batch in batches {
+    name == store.batch_name(batch)
+      and batch.origin == settings.origin
+      and batch.span.end > settings.years
+      and every earlier in batches[..at] {
+        earlier.origin == settings.origin and earlier.span.end <= settings.years
+      }
+  }
+}
+
 fn Run.new(take settings: Settings, take batches: List<Batch>) -> Run {
   claim if succeeds {
     identical(result.settings, old settings) and is_permutation(result.ledger.batches, old batches)
   }
 
-  claim never fails Problem.too_short(_)
+  claim never fails Problem.too_short(_, _)
+  claim every name: Text {
+    if fails Problem.refused(name, :past_the_end) {
+      is_first_beyond(name, old batches, old settings)
+    }
+  }
 
   var ledger = Ledger.new(settings.origin, settings.years)
   for batch in take batches {
@@ -197,17 +214,21 @@ pub fn advance(path: Path, request: Request) -> (Run, Int) {
     }
   }
 
-  // The years that are said to be committed are this run's own.
-  claim every last_year: Index {
-    if fails Problem.too_short(last_year) {
+  // The years that are said to be committed are this run's own, and so is the batch that's named.
+  claim every last_year: Index, name: Text {
+    if fails Problem.too_short(last_year, name) {
       any store.read(_) returned contents {
         settings.decide(contents.settings, request) returns decided
+          and is_first_beyond(name, contents.batches, decided)
           and any batch in contents.batches {
             batch.origin == decided.origin and batch.span.end == last_year
           }
       }
     }
   }
+
+  // That refusal saves nothing.
+  claim if fails Problem.too_short(_, _) { io.Folder.save never called }
 
   // A mistyped name shouldn't leave an empty folder behind.
   if not io.exists(path) { _ = settings.decide(none, request) }
@@ -216,14 +237,14 @@ pub fn advance(path: Path, request: Request) -> (Run, Int) {
   (folder, _lock) = store.lock(path)
   Contents { settings: saved, batches } = take store.read(folder)
   decided = settings.decide(saved, request)
-  if batches.last_where(batch => batch.origin == decided.origin) is some(last)
-      and last.span.end > decided.years {
-    fail Problem.too_short(last.span.end)
+  last_year = batches.last_where(batch => batch.origin == decided.origin)?.span.end
+  var run = Run.new(decided, batches) catch Problem.refused(name, :past_the_end) {
+    fail Problem.too_short(last_year else panic("that batch is one of the run's own"), name)
   }
 
-  var run = Run.new(decided, batches), simulated = 0
   if saved != run.settings { store.save_settings(folder, run.settings) }
 
+  var simulated = 0
   gaps = run.ledger.gaps()
   spec before = run
   for at, gap in gaps {
@@ -253,7 +274,7 @@ fn Run.fill(edit self, folder: io.Folder, gap: Span) -> Int {
   claim before Run.simulate(run, span, _) { run.ledger.has_room_for(span) }
   claim before Run.simulate(_, span, _) { gap.start <= span.start and span.end <= gap.end }
   claim Ledger.add never failed
-  claim never fails Problem.too_short(_)
+  claim never fails Problem.too_short(_, _)
 
   // A new batch keeps as many years as the settings say, or all that it has.
   claim before store.save_batch(_, batch) {
@@ -790,7 +811,7 @@ fn Run.simulate(self, span: Span, quota: Quota) -> Batch {
 
   claim if succeeds { is_drawn_from(result, @settings.model) }
   claim never fails Problem.replay_refused(_, _)
-  claim never fails Problem.too_short(_)
+  claim never fails Problem.too_short(_, _)
 
   // A signal stops the work here. The batch before was saved as cleanup, so it isn't lost.
   if not tasks.yield_now() { fail Problem.interrupted }
