@@ -195,7 +195,8 @@ those years, even if later ones would give the same figures.
   to the drawing that leaves the version alone is likely to be seen.
 - That every batch in the folder is found, that files survive kills, power cuts and failing disks,
   that the lock is held for as long as a command writes, and that `status` can look meanwhile.
-- That a command carries on when its folder is renamed, and that it clears a killed writer's leftovers.
+- That a command carries on when its folder is renamed, and clears a killed writer's leftovers.
+- The seed that's given for damaged settings or a foreign batch, and when a look names `--keep`.
 - That a replay keeps little more than the tail needs, and that two replays of a batch are enough
   for a report.
 - That older folders open, that a batch's line totals are added only once, and that `--by-line`
@@ -207,4 +208,4 @@ those years, even if later ones would give the same figures.
 - Reading the command line and the model, the defaults, and the printing. Whole reports are compared
   with a plain sort of up to a million years, and tables by line with a plain draw of small runs.
 
-[NOTES.md](NOTES.md) has an open question and the smaller rules.
+[NOTES.md](NOTES.md) has the rules that must always hold, and the smaller ones.
