@@ -1287,3 +1287,83 @@ test "a writer doesn't wait for an early look that's paused at any moment" with 
     check_look(look, [(100, 100), (100, 150), (150, 150)])
   })
 }
+
+const ridge = `{"name": "Ridge", "currency": "CHF", "lines": [`
+  + `{"name": "Fire", "claims_per_year": 2,`
+  + ` "severity": {"type": "lognormal", "median": 30000, "sigma": 1.2}, "deductible": 5000},`
+  + `{"name": "Storm", "claims_per_year": 0.3,`
+  + ` "severity": {"type": "pareto", "minimum": 100000, "alpha": 1.4}, "limit": 5000000}]}`
+
+test "a run is extended with batches that keep nothing, and then planned and reported"
+    with scenarios {
+  with_tool(() => {
+    title = "Ridge, version 486ff27d8770, seed 4\n"
+    write_file("m.json", ridge)
+    expect succeed("run r --model m.json --years 600 --seed 4 --batch-years 250 --keep 8").stdout
+      == title + "600 of 600 years committed in 3 batches, with 24 kept\n"
+    expect succeed("run r --years 1000 --batch-years 400 --keep 0").stdout
+      == title + "1,000 of 1,000 years committed in 4 batches, with 24 kept\n"
+    expect run_command("report r --so-far --tail 1 --top 1") == too_few_kept(0, 0)
+
+    expect succeed("plan r --tail 1.5% --tail 4 --top 3").stdout == title + """
+      2 of 4 batches may need a replay
+
+      First year  Years  Kept    Ceiling
+             251    250     8  1,037,389
+             601    400     0  5,005,032
+
+      """
+
+    // The first replay rules out the other batch.
+    report = succeed("report r --tail 1.5% --tail 4 --top 3")
+    expect report.stderr == "replayed 1 of 4 batches\n"
+    expect report.stdout == title + """
+      1,000 years, with a mean loss of CHF 196,736
+
+      Tail  Years  Threshold    Average         Sum
+      1.5%     15  1,205,730  2,008,484  30,127,265
+         4      4  2,191,759  3,023,054  12,092,214
+
+      Rank  Year       Loss
+         1   983  5,005,032
+         2   767  2,453,562
+         3   820  2,441,861
+
+      """
+
+    write_file("edited.json", ridge.replace("5000000", "5000001"))
+    expect run_command("run r --model edited.json --years 2000")
+      == refusal("this run was made with another model version, so use a new folder")
+    expect succeed("status r").stdout
+      == title + "1,000 of 1,000 years committed in 4 batches, with 63 kept\n"
+
+    mistake = run_command("plan r --so-far")
+    expect mistake.exit_code == 2 and mistake.stdout.is_empty()
+    expect mistake.stderr.contains("--so-far")
+  })
+}
+
+test "a report's help has a plan's options, and one more" with scenarios {
+  options = """
+      --tail WIDTH  a tail to measure, such as 0.5% or 200 years (1%, 0.5% and 0.1% if there's none) (can be repeated)
+      --top N       how many of the worst years to list (1 to 1000000000000) (10 by default)
+      --by-line     show what each line of business adds to the mean and to each tail
+    """
+  with_tool(() => {
+    expect succeed("plan --help").stdout == """
+      usage: worst-years plan [options] FOLDER
+      list the batches that a report may replay
+      {options}
+        -h, --help
+
+      """
+    expect succeed("report --help").stdout == """
+      usage: worst-years report [options] FOLDER
+      print the worst years, after any replays that they need
+      {options}
+        --so-far      take an early look at an unfinished or busy run, with no replays
+        -h, --help
+
+      """
+  })
+}
