@@ -6,14 +6,13 @@ import server/scenarios {
 import sim
 import ./plain
 import ./sampler
+import ./scenes/expected { expected_lines, expected_rows, plain_averages }
+import ./scenes/samples {
+  example, heading, lumpy, old_files, old_report, run_layer, run_ties, run_valley, second_batch,
+  start, ties, wide_report, write_old_run,
+}
+import ./scenes/tool { contents, last_table, refusal, rows, snapshot, succeed, too_few_kept }
 import ./years { Span }
-
-const example: [u8] = embed "../examples/alpine.json"
-
-// Three batches: years 1 to 40, 41 to 80, and 81 to 100.
-const start = "run r --model model.json --years 100 --batch-years 40 --keep 2"
-const heading = "Alpine property 2027, version ed6bd3c2dcfb, seed 1\n"
-const second_batch = "r/0000000000041.batch"
 
 fn with_tool(scene: fn()) {
   edited = example.replace("1.9", "1.8")
@@ -24,18 +23,6 @@ fn with_tool(scene: fn()) {
     scene,
   )
 }
-
-fn succeed(arguments: Str) -> CommandResult {
-  outcome = run_command(arguments)
-  expect outcome == CommandResult { ..outcome, exit_code: 0 }
-  outcome
-}
-
-fn refusal(message: Str) -> CommandResult {
-  CommandResult { exit_code: 1, stderr: "worst-years: {message}\n" }
-}
-
-fn contents(path: Str) -> List<u8> { read_file_bytes(path) else panic("the file is missing") }
 
 test "a run is made once, and an extension simulates only the new years" with scenarios {
   with_tool(() => {
@@ -223,28 +210,6 @@ test "a reader that goes away ends the tool with 141" with scenarios {
   })
 }
 
-// One claim of 1,000 in an average year, so many years tie and over a third have no loss.
-const lumpy = `{"name": "Lumpy", "currency": "EUR", "lines": [{"name": "A", "claims_per_year": 1,`
-  + ` "severity": {"type": "fixed", "amount": 1000}}]}`
-
-// The words of each row of a report's two tables, from a sort of every year.
-fn expected_rows(source: [u8], seed: Int, years: Int, size: Int) -> List<Text> {
-  losses = sampler.draw_span(model.parse(source), seed, Span { start: 0, end: years }).losses
-  worst = copy plain.ranked(losses)[..size]
-  sum = worst.sum(year => year.loss)
-  average = sum / size + if sum % size * 2 >= size { 1 } else { 0 }
-  [
-    "Tail Years Threshold Average Sum",
-    "{size} {size} {worst[size - 1].loss} {average} {sum}",
-    "",
-    "Rank Year Loss",
-  ] + List.filled_by(size, i => "{i + 1} {worst[i].index + 1} {worst[i].loss}")
-}
-
-fn rows(report: Str) -> List<Text> {
-  report.replace(",", "").lines()[3..].map(line => line.words().list().join(" "))
-}
-
 // Lengthens the run, with new batches of this shape, and then asks for a tail.
 data Step { more_years: Few, batch_years: Few, keep: plain.Keep, wanted: u8 }
 type Few = Int where 10 <= it <= 60
@@ -376,9 +341,6 @@ test "a plan names the batches in doubt, and replays nothing" with scenarios {
   })
 }
 
-// It needs a replay of two of the three batches.
-const wide_report = "report r --top 7 --tail 6%"
-
 test "after a kill, a power cut or a failing disk, running again gives the same report"
     with scenarios {
   with_tool(() => {
@@ -457,19 +419,6 @@ fn rename(from: Path, to: Path) {
   main_host().edit_disk(disk => {
     with Fs = edit disk { expect Fs.rename(:path(from), :path(to)) is :done }
   })
-}
-
-// Every file in a run's folder, with its contents.
-fn snapshot(folder: Str = "r") -> List<(Text, List<u8>)> {
-  main_host()
-    .edit_disk(disk => {
-      disk.files.filter_map((name, file) => if name.starts_with("{folder}/") {
-        (copy name, copy file)
-      } else {
-        none
-      })
-    })
-    .sorted()
 }
 
 // What a writer leaves if it's killed while it saves a batch.
@@ -564,14 +513,6 @@ test "two models that race for a new folder aren't mixed" with scenarios {
   ]))
 }
 
-// The last release without line totals wrote these, by `start` with --years 82. So the third batch
-// has two years, and discarded nothing.
-const old_files = embed "../test/old-run/"
-
-fn write_old_run() {
-  for (name, file) in old_files { write_file("r/{name}", file) }
-}
-
 test "a folder without line totals opens, resumes, extends and is replayed" with scenarios {
   with_tool(() => {
     write_old_run()
@@ -584,45 +525,6 @@ test "a folder without line totals opens, resumes, extends and is replayed" with
     expect succeed("run r --years 100").stderr == "simulated 1 of 4 batches\n"
     expect rows(succeed("report r --tail 50 --top 50").stdout) == expected_rows(example, 1, 100, 50)
   })
-}
-
-const valley = `{"name": "Valley", "currency": "CHF", "lines": [`
-  + `{"name": "Fire", "claims_per_year": 4,`
-  + ` "severity": {"type": "lognormal", "median": 20000, "sigma": 1}, "deductible": 10000},`
-  + `{"name": "Hail", "claims_per_year": 0.8,`
-  + ` "severity": {"type": "pareto", "minimum": 50000, "alpha": 1.5}, "limit": 400000},`
-  + `{"name": "Quake", "claims_per_year": 0.01,`
-  + ` "severity": {"type": "fixed", "amount": 1000000}}]}`
-
-// Many years tie. Two lines share a name, one's claims are often huge, and one never pays.
-const ties = `{"name": "Ties", "currency": "EUR", "lines": [`
-  + `{"name": "Bond", "claims_per_year": 0.6,`
-  + ` "severity": {"type": "fixed", "amount": 1001}},`
-  + `{"name": "Bond", "claims_per_year": 0.6,`
-  + ` "severity": {"type": "pareto", "minimum": 1e15, "alpha": 0.001}, "limit": 1001},`
-  + `{"name": "Glass", "claims_per_year": 0.7,`
-  + ` "severity": {"type": "fixed", "amount": 40}, "deductible": 50},`
-  + `{"name": "Theft", "claims_per_year": 0.5,`
-  + ` "severity": {"type": "fixed", "amount": 1001}}]}`
-
-fn run_valley() {
-  write_file("m.json", valley)
-  expect succeed("run r --model m.json --years 1000 --seed 7 --batch-years 300 --keep 2").stdout
-    == """
-      Valley, version 449d62db0831, seed 7
-      1,000 of 1,000 years committed in 4 batches, with 8 kept
-
-      """
-}
-
-fn run_ties() {
-  write_file("m.json", ties)
-  expect succeed("run r --model m.json --years 12 --seed 646 --batch-years 5 --keep 0").stdout
-    == """
-      Ties, version c75fcbed40c4, seed 646
-      12 of 12 years committed in 3 batches, with 0 kept
-
-      """
 }
 
 test "a report by line" with scenarios {
@@ -717,45 +619,6 @@ test "--by-line replays the batches without line totals once, and they keep thei
   })
 }
 
-// Rounds each line down, and then gives one unit at a time to the line that's owed the most.
-fn plain_averages(sums: [i128], years: Int) -> List<i128> {
-  var averages = sums.map(sum => sum / years)
-  while (2 * averages.sum() + 1) * years <= 2 * sums.sum() {
-    owed = List.filled_by(sums.size, at => sums[at] - averages[at] * years)
-    averages[owed.find(owed.max() else 0) else 0] += 1
-  }
-
-  averages
-}
-
-// The words of each row of the table by line, from drawing every claim and sorting every year.
-fn expected_lines(source: [u8], seed: Int, years: Int, sizes: [Int]) -> List<Text> {
-  parsed = model.parse(source)
-  claims = List.filled_by(years, index => plain.claims_of(parsed, seed, index))
-  ranked = plain.ranked(claims.map(year => year.sum(one => one.paid)))
-  means = plain_averages(plain.by_line(parsed, claims.flat_map(year => year)), years)
-
-  var expected: List<Text> = ["Tail Line Sum Average Mean Capital"]
-  for size in sizes {
-    sums = plain.by_line(parsed, ranked[..size].flat_map(year => claims[year.index]))
-    averages = plain_averages(sums, size)
-    for at, line in parsed.lines {
-      capital = averages[at] - means[at]
-      expected.push("{size} {line.name} {sums[at]} {averages[at]} {means[at]} {capital}")
-    }
-
-    (average, mean) = (averages.sum(), means.sum())
-    expected.push("{size} All lines {sums.sum()} {average} {mean} {average - mean}")
-  }
-
-  expected
-}
-
-fn last_table(report: Str) -> List<Text> {
-  all = rows(report)
-  copy all[1 + (all.find_last_where(row => row.is_empty()) else panic("it has two tables"))..]
-}
-
 type History = new_example | new_ties | old_example
 
 test "each report by line equals drawing every year by line, as the run grows" (
@@ -802,9 +665,6 @@ test "--by-line makes the plain report's replays, and no others in a new run" wi
     }
   })
 }
-
-// In the old run, the first batch lacks only its line totals, and the second a year of this too.
-const old_report = "report r --top 1 --tail 5 --by-line"
 
 test "a batch that lacks both years and line totals is replayed just once" with scenarios {
   with_tool(() => {
@@ -1056,16 +916,6 @@ test "an early look stops at a gap, and a longer --top lists all the years befor
   })
 }
 
-fn too_few_kept(tail: Int, top: Int) -> CommandResult {
-  refusal(
-    if top == 0 {
-      "the worst year so far wasn't kept, and --so-far replays no batch, so an early look needs a run with a larger --keep"
-    } else {
-      "too few years were kept, and --so-far replays no batch, so ask for at most --tail {tail} --top {top}"
-    }
-  )
-}
-
 test "an early look gives no figures that a discarded year would change" with scenarios {
   with_tool(() => {
     _ = succeed(start)
@@ -1078,20 +928,6 @@ test "an early look gives no figures that a discarded year would change" with sc
     expect rows(succeed("report r --so-far --top 6 --tail 6").stdout)
       == expected_rows(example, 1, 100, 6)
   })
-}
-
-// About 2% of years pay just the limit, which is also every batch's ceiling.
-const layer = `{"name": "Layer", "currency": "CHF", "lines": [`
-  + `{"name": "Flood", "claims_per_year": 0.05,`
-  + ` "severity": {"type": "pareto", "minimum": 10000000, "alpha": 1.3}, "limit": 20000000}]}`
-
-fn run_layer() {
-  write_file("m.json", layer)
-  expect succeed("run r --model m.json --years 1000000 --seed 77").stdout == """
-    Layer, version ba89d7c27696, seed 77
-    1,000,000 of 1,000,000 years committed in 10 batches, with 12,000 kept
-
-    """
 }
 
 test "an early look answers a tail that ends among equal losses" with scenarios {
