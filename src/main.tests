@@ -1,20 +1,21 @@
 // These tests run the real main on a simulated machine.
+import io
+import sim
 import server/scenarios {
   CommandResult, check_concurrent, main_host, power_loss, read_file_bytes, remove_file, run_command,
   start_command, write_file,
 }
-import sim
 import ./plain
 import ./sampler
+import ./years { Span }
 import ./scenes/expected { expected_lines, expected_rows, plain_averages }
 import ./scenes/samples {
   example, heading, lumpy, old_files, old_report, run_layer, run_ties, run_valley, second_batch,
   start, ties, wide_report, write_old_run,
 }
 import ./scenes/tool { contents, last_table, refusal, rows, snapshot, succeed, too_few_kept }
-import ./years { Span }
 
-fn with_tool(scene: fn()) {
+pub fn with_tool(scene: fn()) {
   edited = example.replace("1.9", "1.8")
   scenarios.run(
     main,
@@ -22,171 +23,6 @@ fn with_tool(scene: fn()) {
     files: [("model.json", example), ("edited.json", edited)],
     scene,
   )
-}
-
-test "a run is made once, and an extension simulates only the new years" with scenarios {
-  with_tool(() => {
-    status = heading + "100 of 100 years committed in 3 batches, with 6 kept\n"
-    expect run_command(start)
-      == CommandResult { stdout: status, stderr: "simulated 3 of 3 batches\n" }
-    expect run_command(start)
-      == CommandResult { stdout: status, stderr: "simulated 0 of 3 batches\n" }
-    expect run_command("status r") == CommandResult { stdout: status }
-    expect run_command("run r --years 150 --keep 5") == CommandResult {
-      stdout: heading + "150 of 150 years committed in 5 batches, with 16 kept\n",
-      stderr: "simulated 2 of 5 batches\n",
-    }
-  })
-}
-
-fn too_short(last_year: Int, name: Str) -> CommandResult {
-  refusal(
-    "year {last_year} is committed already, so --years can't be less than that. This command will work once you remove {name} and the later batches"
-  )
-}
-
-test "another model or seed, or a shorter run, is refused and changes nothing" with scenarios {
-  with_tool(() => {
-    status = succeed(start).stdout
-    expect run_command("run r --model edited.json --years 200")
-      == refusal("this run was made with another model version, so use a new folder")
-    expect run_command("run r --seed 2 --years 200")
-      == refusal("this run was made with another seed, so use a new folder")
-    expect run_command("run r --years 99") == too_short(100, "0000000000081.batch")
-    expect succeed("status r").stdout == status
-  })
-}
-
-test "a shorter run is told the first batch with a year beyond it" with scenarios {
-  with_tool(() => {
-    run_layer()
-    expect run_command("run r --years 250000") == too_short(1_000_000, "0000000200001.batch")
-  })
-}
-
-test "an extension is taken back by removing the batch that's named and the later ones"
-    with scenarios {
-  (years, has_gap) = (each(1, 39, 40, 41, 80, 100, 101, 140, 149), each(false, true))
-  with_tool(() => {
-    _ = succeed(start)
-    _ = succeed("run r --years 150")
-    var spans: List<(Int, Int)> = [(1, 40), (41, 80), (81, 100), (101, 140), (141, 150)]
-    if has_gap {
-      remove_file(second_batch)
-      spans.remove(1)
-    }
-
-    beyond = spans.filter(span => span.1 > years).map(span => "{span.0.zero_pad(13)}.batch")
-    for name in beyond {
-      before = snapshot()
-      expect run_command("run r --years {years}") == too_short(150, name)
-      expect snapshot() == before
-      remove_file("r/{name}")
-    }
-
-    _ = succeed("run r --years {years}")
-    expect rows(succeed("report r --tail {years} --top {years}").stdout)
-      == expected_rows(example, 1, years, years)
-  })
-}
-
-test "a shorter run isn't told to remove batches while an earlier one would still stop it"
-    with scenarios {
-  with_tool(() => {
-    _ = succeed(start)
-    _ = succeed(start.replace(" r ", " other ") + " --seed 2")
-    write_file(second_batch, contents("other/0000000000041.batch"))
-    expect run_command("run r --years {each(50, 80)}") == refusal(
-      "\"0000000000041.batch\" can't be part of this run, as it comes from another seed, namely seed 2"
-    )
-  })
-}
-
-test "a batch that's copied in from another run is refused" with scenarios {
-  (options, reason) = each(
-    ("--model edited.json", "it comes from another model version"),
-    ("--model model.json --seed 2", "it comes from another seed, namely seed 2"),
-    ("--model model.json --batch-years 20", "another batch has some of its years"),
-  )
-  with_tool(() => {
-    _ = succeed(start)
-    _ = succeed("run other --years 100 --batch-years 60 {options}")
-    write_file("r/0000000000061.batch", contents("other/0000000000061.batch"))
-    expect run_command(each("run r", "status r"))
-      == refusal("\"0000000000061.batch\" can't be part of this run, as {reason}")
-  })
-}
-
-test "another model's batch beyond the end of the run isn't taken for committed years"
-    with scenarios {
-  with_tool(() => {
-    _ = succeed(start)
-    _ = succeed("run other --model edited.json --years 200 --batch-years 100")
-    write_file("r/0000000000101.batch", contents("other/0000000000101.batch"))
-    expect run_command("run r") == refusal(
-      "\"0000000000101.batch\" can't be part of this run, as it comes from another model version"
-    )
-  })
-}
-
-test "a damaged file stops the run, and is made again once it's removed" with scenarios {
-  (name, advice) = each(
-    ("0000000000041.batch", ""),
-    ("run.settings", ", given the same --model, --years and --seed. The first batch has seed 1"),
-  )
-  with_tool(() => {
-    _ = succeed(start)
-    intact = contents("r/{name}")
-    write_file("r/{name}", intact[1..])
-    expect run_command(start)
-      == refusal("\"{name}\" is damaged. Remove it, and `run` will make it again{advice}")
-    remove_file("r/{name}")
-    _ = succeed(start)
-    expect contents("r/{name}") == intact
-  })
-}
-
-test "damaged settings give the first batch's seed, and so does a run with another" with scenarios {
-  with_tool(() => {
-    run_layer()
-    write_file("r/run.settings", "junk\n")
-    expect run_command("status r") == refusal(
-      "\"run.settings\" is damaged. Remove it, and `run` will make it again, given the same --model, --years and --seed. The first batch has seed 77"
-    )
-
-    remove_file("r/run.settings")
-    expect run_command("run r --model m.json --years 1000000") == refusal(
-      "\"0000000000001.batch\" can't be part of this run, as it comes from another seed, namely seed 77"
-    )
-  })
-}
-
-// The last word of a message, if that's given as a seed.
-fn seed_in(message: Str) -> Int? {
-  [.., "seed", number] = message.words().list() else return none
-  number.to_int()
-}
-
-test "a run with damaged settings is recovered with just the seed that the messages give" (
-  seed: Int,
-  is_lost: [Bool; 3],
-) with scenarios {
-  with_tool(() => {
-    status = succeed("{start} --seed {seed}").stdout
-    for i, year in ["01", "41", "81"] {
-      if is_lost[i] { remove_file("r/00000000000{year}.batch") }
-    }
-
-    write_file("r/run.settings", "junk")
-    advice = run_command(each("status r", "report r", "run r")).stderr
-    expect ["--model", "--years", "--seed"].all(option => advice.contains(option))
-    expect (seed_in(advice) is none) == is_lost.all(lost => lost)
-    told = seed_in(advice) else return
-
-    remove_file("r/run.settings")
-    expect seed_in(run_command("{start} --seed {told ^ 1}").stderr) == told
-    expect succeed("{start} --seed {told}").stdout == status
-  })
 }
 
 test "mistakes on the command line" with scenarios {
@@ -272,19 +108,6 @@ test "a report names the run's own model, seed and currency" with scenarios {
       "Lumpy, version {version}, seed -3",
       "50 years, with a mean loss of EUR {(total / 50).with_commas()}",
     ]
-  })
-}
-
-test "a batch that's missing shows in the status, and only its years are made again"
-    with scenarios {
-  with_tool(() => {
-    _ = succeed(start)
-    remove_file(second_batch)
-    expect succeed("status r").stdout
-      == heading + "60 of 100 years committed in 2 batches, with 4 kept\n"
-    expect succeed("run r --batch-years 25").stderr == "simulated 2 of 4 batches\n"
-    expect rows(succeed("report r --tail 100 --top 100").stdout)
-      == expected_rows(example, 1, 100, 100)
   })
 }
 
@@ -513,20 +336,6 @@ test "two models that race for a new folder aren't mixed" with scenarios {
   ]))
 }
 
-test "a folder without line totals opens, resumes, extends and is replayed" with scenarios {
-  with_tool(() => {
-    write_old_run()
-    expect succeed("status r").stdout
-      == heading + "82 of 82 years committed in 3 batches, with 6 kept\n"
-    expect succeed("report r --top 1 --tail 1").stderr == "replayed 0 of 3 batches\n"
-
-    remove_file("r/0000000000081.batch")
-    expect succeed("run r").stderr == "simulated 1 of 3 batches\n"
-    expect succeed("run r --years 100").stderr == "simulated 1 of 4 batches\n"
-    expect rows(succeed("report r --tail 50 --top 50").stdout) == expected_rows(example, 1, 100, 50)
-  })
-}
-
 test "a report by line" with scenarios {
   with_tool(() => {
     run_valley()
@@ -699,101 +508,6 @@ test "adding line totals and another command at once act as if one ran after the
   with_tool(() => {
     write_old_run()
     check_concurrent(old_report, other, busy: ["another process"])
-  })
-}
-
-test "a year's lines and claims" with scenarios {
-  with_tool(() => {
-    run_valley()
-    expect succeed("year r 350").stdout == """
-      Valley, version 449d62db0831, seed 7
-      Year 350, with a loss of CHF 960,300
-
-       Line  Claims     Loss
-       Fire       4   91,403
-       Hail       3  868,897
-      Quake       0        0
-
-      Rank  Line     Size     Paid
-         1  Hail  915,086  400,000
-         2  Hail  521,433  400,000
-         3  Hail   68,897   68,897
-         4  Fire   69,424   59,424
-         5  Fire   25,515   15,515
-         6  Fire   21,754   11,754
-         7  Fire   14,710    4,710
-
-      """
-    expect succeed("year r 1000").stdout.contains("\nYear 1,000, with a loss of CHF ")
-    expect run_command("year r 1001") == refusal("year 1001 isn't committed")
-  })
-}
-
-test "a year with equal payments and a huge claim, and one with no claims" with scenarios {
-  with_tool(() => {
-    run_ties()
-    expect succeed("year r 7 --top 3").stdout == """
-      Ties, version c75fcbed40c4, seed 646
-      Year 7, with a loss of EUR 3,003
-
-       Line  Claims   Loss
-       Bond       1  1,001
-       Bond       1  1,001
-      Glass       1      0
-      Theft       1  1,001
-
-      Rank   Line   Size   Paid
-         1   Bond   huge  1,001
-         2   Bond  1,001  1,001
-         3  Theft  1,001  1,001
-
-      """
-    expect succeed("year r 9").stdout == """
-      Ties, version c75fcbed40c4, seed 646
-      Year 9, with a loss of EUR 0
-
-       Line  Claims  Loss
-       Bond       0     0
-       Bond       0     0
-      Glass       0     0
-      Theft       0     0
-
-      """
-  })
-}
-
-test "a year lists ten claims unless it's told otherwise" with scenarios {
-  with_tool(() => {
-    write_file("m.json", lumpy.replace(`"claims_per_year": 1,`, `"claims_per_year": 50,`))
-    _ = succeed("run r --model m.json --years 1")
-    expect last_table(succeed("year r 1").stdout).size == 1 + 10
-    all = plain.claims_of(model.parse(contents("m.json")), 1, 0)
-    expect last_table(succeed("year r 1 --top 1000000000000").stdout).size == 1 + all.size
-  })
-}
-
-test "just the committed years of an unfinished run can be opened, and nothing is written"
-    with scenarios {
-  with_tool(() => {
-    write_old_run()
-    remove_file(second_batch)
-    for number in [1, 40, 81, 82] {
-      loss = plain.claims_of(model.parse(example), 1, number - 1).sum(one => one.paid)
-      expect succeed("year r {number}").stdout
-        .starts_with("{heading}Year {number}, with a loss of CHF {loss.with_commas()}\n")
-    }
-
-    for number in [41, 80, 83, 1_000_000_000_001, Int.max_value()] {
-      expect run_command("year r {number}") == refusal("year {number} isn't committed")
-    }
-
-    for mistake in ["0", "-1", "1.5", "", "1 --top 0"] {
-      expect run_command("year r {mistake}").exit_code == 2
-    }
-
-    for (name, file) in old_files {
-      if "r/{name}" != second_batch { expect contents("r/{name}") == file }
-    }
   })
 }
 
