@@ -13,6 +13,7 @@ import ./scenes/samples {
   example, heading, lumpy, old_files, old_report, run_layer, run_ties, run_valley, second_batch,
   start, ties, wide_report, write_old_run,
 }
+import ./scenes/steps { Steps, grow_run }
 import ./scenes/tool { contents, last_table, refusal, rows, snapshot, succeed, too_few_kept }
 
 pub fn with_tool(scene: fn()) {
@@ -46,11 +47,6 @@ test "a reader that goes away ends the tool with 141" with scenarios {
   })
 }
 
-// Lengthens the run, with new batches of this shape, and then asks for a tail.
-data Step { more_years: Few, batch_years: Few, keep: plain.Keep, wanted: u8 }
-type Few = Int where 10 <= it <= 60
-type Steps = List<Step> where it.size <= 3
-
 test "each report equals a sort of every year, as the run grows" (
   steps: Steps,
   seed: Int,
@@ -58,17 +54,11 @@ test "each report equals a sort of every year, as the run grows" (
 ) with scenarios {
   source = if is_lumpy { lumpy.bytes } else { example }
   with_tool(() => {
-    write_file("m.json", source)
-    var years = 0
-    for step in steps {
-      years += step.more_years
-      _ = succeed(
-        "run r --model m.json --seed={seed} --years {years} --batch-years {step.batch_years} --keep {step.keep}"
-      )
+    grow_run(source, seed, first_years: 0, steps, (step, years) => {
       size = 1 + Int(step.wanted) % years
       expect rows(succeed("report r --tail {size} --top {size}").stdout)
         == expected_rows(source, seed, years, size)
-    }
+    })
   })
 }
 
@@ -437,27 +427,17 @@ test "each report by line equals drawing every year by line, as the run grows" (
   other_tail: u8,
 ) with scenarios {
   source = if history == :new_ties { ties.bytes } else { example }
-  seed = if history == :old_example { 1 } else { any_seed }
+  (seed, first_years) = if history == :old_example { (1, 82) } else { (any_seed, 0) }
   with_tool(() => {
-    write_file("m.json", source)
-    var years = 0
-    if history == :old_example {
-      write_old_run()
-      years = 82
-    }
-
-    for step in steps {
-      years += step.more_years
-      _ = succeed(
-        "run r --model m.json --seed={seed} --years {years} --batch-years {step.batch_years} --keep {step.keep}"
-      )
+    if history == :old_example { write_old_run() }
+    grow_run(source, seed, first_years, steps, (step, years) => {
       sizes = [1 + Int(step.wanted) % years, 1 + Int(other_tail) % years]
       question = "report r --tail {sizes[0]} --tail {sizes[1]} --tail {sizes[0]}"
       by_line = succeed("{question} --by-line").stdout
       expect last_table(by_line)
         == expected_lines(source, seed, years, [sizes[0], sizes[1], sizes[0]])
       expect by_line.starts_with(succeed(question).stdout + "\n")
-    }
+    })
   })
 }
 
@@ -724,19 +704,14 @@ test "an early look equals drawing and sorting the years so far, just when they 
 ) with scenarios {
   source = if is_tied { ties.bytes } else { example }
   with_tool(() => {
-    write_file("m.json", source)
     var years = 0, batches = List<(Span, Int)>()
-    for step in steps {
-      for first in years..years + step.more_years by step.batch_years {
-        end = min(first + step.batch_years, years + step.more_years)
-        batches.push((Span { start: first, end }, step.keep))
+    grow_run(source, seed, first_years: 0, steps, (step, grown) => {
+      for first in years..grown by step.batch_years {
+        batches.push((Span { start: first, end: min(first + step.batch_years, grown) }, step.keep))
       }
 
-      years += step.more_years
-      _ = succeed(
-        "run r --model m.json --seed={seed} --years {years} --batch-years {step.batch_years} --keep {step.keep}"
-      )
-    }
+      years = grown
+    })
 
     if steps.is_empty() { return }
 
