@@ -14,7 +14,9 @@ import ./scenes/samples {
   start, ties, wide_report, write_old_run,
 }
 import ./scenes/steps { Steps, grow_run }
-import ./scenes/tool { contents, last_table, refusal, rows, snapshot, succeed, too_few_kept }
+import ./scenes/tool {
+  batch_path, contents, last_table, refusal, rows, snapshot, succeed, too_few_kept,
+}
 
 pub fn with_tool(scene: fn()) {
   edited = example.replace("1.9", "1.8")
@@ -190,8 +192,7 @@ test "whatever happens during a replay, a report is right or isn't printed" with
 test "a batch that was committed before a kill isn't simulated again" with scenarios {
   with_tool(() => {
     _ = simulate(only: [:crash], () => run_command(start))
-    committed =
-      ["01", "41", "81"].count(year => read_file_bytes("r/00000000000{year}.batch") is not none)
+    committed = [1, 41, 81].count(year => read_file_bytes(batch_path("r", year)) is not none)
     expect succeed(start).stderr == "simulated {3 - committed} of 3 batches\n"
   })
 }
@@ -449,8 +450,8 @@ test "--by-line makes the plain report's replays, and no others in a new run" wi
     expect succeed("plan r --top {top} --by-line") == succeed("plan twin --top {top}")
     expect succeed("report r --top {top} --by-line").stderr
       == succeed("report twin --top {top}").stderr
-    for year in ["01", "41", "81"] {
-      expect contents("r/00000000000{year}.batch") == contents("twin/00000000000{year}.batch")
+    for year in [1, 41, 81] {
+      expect contents(batch_path("r", year)) == contents(batch_path("twin", year))
     }
   })
 }
@@ -594,7 +595,7 @@ test "an early look needs year 1" with scenarios {
     expect run_command("report r --so-far") == refusal("year 1 isn't committed")
 
     _ = succeed(start.replace(" r ", " later "))
-    remove_file("later/0000000000001.batch")
+    remove_file(batch_path("later", 1))
     expect run_command("report later --so-far") == refusal("year 1 isn't committed")
   })
 }
@@ -688,7 +689,7 @@ test "an early look by line needs the line totals of just the years so far" with
     )
 
     // Now only the batch after the gap is an old one.
-    remove_file("r/0000000000001.batch")
+    remove_file(batch_path("r", 1))
     _ = succeed("run r")
     remove_file(second_batch)
     expect last_table(succeed("report r --so-far --top 2 --tail 2 --by-line").stdout)
@@ -718,7 +719,7 @@ test "an early look equals drawing and sorting the years so far, just when they 
     // One batch after the first goes missing, or none does.
     var so_far = years
     if batches.get(1 + Int(lost) % batches.size) is some((span, _)) {
-      remove_file("r/{(span.start + 1).zero_pad(13)}.batch")
+      remove_file(batch_path("r", span.start + 1))
       so_far = span.start
     }
 

@@ -3,7 +3,7 @@ import server/scenarios { CommandResult, remove_file, run_command, write_file }
 import ../main { with_tool }
 import ./expected { expected_rows }
 import ./samples { example, heading, run_layer, second_batch, start, write_old_run }
-import ./tool { contents, refusal, rows, snapshot, succeed }
+import ./tool { batch_name, batch_path, contents, refusal, rows, snapshot, succeed }
 
 test "a run is made once, and an extension simulates only the new years" with scenarios {
   with_tool(() => {
@@ -40,7 +40,7 @@ test "a folder without line totals opens, resumes, extends and is replayed" with
       == heading + "82 of 82 years committed in 3 batches, with 6 kept\n"
     expect succeed("report r --top 1 --tail 1").stderr == "replayed 0 of 3 batches\n"
 
-    remove_file("r/0000000000081.batch")
+    remove_file(batch_path("r", 81))
     expect succeed("run r").stderr == "simulated 1 of 3 batches\n"
     expect succeed("run r --years 100").stderr == "simulated 1 of 4 batches\n"
     expect rows(succeed("report r --tail 50 --top 50").stdout) == expected_rows(example, 1, 100, 50)
@@ -84,7 +84,7 @@ test "an extension is taken back by removing the batch that's named and the late
       spans.remove(1)
     }
 
-    beyond = spans.filter(span => span.1 > years).map(span => "{span.0.zero_pad(13)}.batch")
+    beyond = spans.filter(span => span.1 > years).map(span => batch_name(span.0))
     for name in beyond {
       before = snapshot()
       expect run_command("run r --years {years}") == too_short(150, name)
@@ -103,7 +103,7 @@ test "a shorter run isn't told to remove batches while an earlier one would stil
   with_tool(() => {
     _ = succeed(start)
     _ = succeed(start.replace(" r ", " other ") + " --seed 2")
-    write_file(second_batch, contents("other/0000000000041.batch"))
+    write_file(second_batch, contents(batch_path("other", 41)))
     expect run_command("run r --years {each(50, 80)}") == refusal(
       "\"0000000000041.batch\" can't be part of this run, as it comes from another seed, namely seed 2"
     )
@@ -119,7 +119,7 @@ test "a batch that's copied in from another run is refused" with scenarios {
   with_tool(() => {
     _ = succeed(start)
     _ = succeed("run other --years 100 --batch-years 60 {options}")
-    write_file("r/0000000000061.batch", contents("other/0000000000061.batch"))
+    write_file(batch_path("r", 61), contents(batch_path("other", 61)))
     expect run_command(each("run r", "status r"))
       == refusal("\"0000000000061.batch\" can't be part of this run, as {reason}")
   })
@@ -130,7 +130,7 @@ test "another model's batch beyond the end of the run isn't taken for committed 
   with_tool(() => {
     _ = succeed(start)
     _ = succeed("run other --model edited.json --years 200 --batch-years 100")
-    write_file("r/0000000000101.batch", contents("other/0000000000101.batch"))
+    write_file(batch_path("r", 101), contents(batch_path("other", 101)))
     expect run_command("run r") == refusal(
       "\"0000000000101.batch\" can't be part of this run, as it comes from another model version"
     )
@@ -181,8 +181,8 @@ test "a run with damaged settings is recovered with just the seed that the messa
 ) with scenarios {
   with_tool(() => {
     status = succeed("{start} --seed {seed}").stdout
-    for i, year in ["01", "41", "81"] {
-      if is_lost[i] { remove_file("r/00000000000{year}.batch") }
+    for i, year in [1, 41, 81] {
+      if is_lost[i] { remove_file(batch_path("r", year)) }
     }
 
     write_file("r/run.settings", "junk")

@@ -1,6 +1,6 @@
 // The models and the runs that the scenes share.
 import server/scenarios { write_file }
-import ./tool { succeed }
+import ./tool { batch_path, succeed }
 
 pub const example: [u8] = embed "../../examples/alpine.json"
 
@@ -9,7 +9,7 @@ pub const start = "run r --model model.json --years 100 --batch-years 40 --keep 
 
 pub const heading = "Alpine property 2027, version ed6bd3c2dcfb, seed 1\n"
 
-pub const second_batch = "r/0000000000041.batch"
+pub const second_batch = batch_path("r", 41)
 
 // It needs a replay of two of the three batches.
 pub const wide_report = "report r --top 7 --tail 6%"

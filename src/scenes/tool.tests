@@ -30,6 +30,11 @@ pub fn last_table(report: Str) -> List<Text> {
   copy all[1 + (all.find_last_where(row => row.is_empty()) else panic("it has two tables"))..]
 }
 
+// A batch is named by its first year, counted from 1.
+pub fn batch_name(first_year: Int) -> Text { "{first_year.zero_pad(13)}.batch" }
+
+pub fn batch_path(folder: Str, first_year: Int) -> Text { "{folder}/{batch_name(first_year)}" }
+
 pub fn contents(path: Str) -> List<u8> { read_file_bytes(path) else panic("the file is missing") }
 
 // Every file in a run's folder, with its contents.
