@@ -8,7 +8,7 @@ import server/scenarios {
 import ./plain
 import ./sampler
 import ./years { Span }
-import ./scenes/expected { expected_lines, expected_rows, plain_averages }
+import ./scenes/expected { expected_lines, expected_rows }
 import ./scenes/samples {
   example, heading, lumpy, old_files, old_report, run_layer, run_ties, run_valley, second_batch,
   start, ties, wide_report, write_old_run,
@@ -745,7 +745,7 @@ test "an early look equals drawing and sorting the years so far, just when they 
     if depth > 0 {
       question = "report r --so-far --tail {depth} --top {depth}"
       look = succeed(question).stdout
-      mean = plain_averages([plain.total(losses)], so_far)[0]
+      mean = plain.averages([plain.total(losses)], so_far)[0]
       expect look.lines()[1].starts_with("{so_far} of {years} years so far, with a mean loss of ")
       expect look.lines()[1].replace(",", "").ends_with(" {mean}")
       expect rows(look) == expected_rows(source, seed, so_far, depth)

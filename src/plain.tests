@@ -1,4 +1,4 @@
-// Helpers for tests, and the slow, obvious way to draw and rank years.
+// Helpers for tests, and the slow, obvious way to draw, rank and average years.
 import random
 import ./batches { Origin, summarize }
 import ./claims { Claim }
@@ -75,4 +75,15 @@ pub fn by_line(model: Model, paid_for: [Claim]) -> List<i128> {
   List.filled_by(model.lines.size, at => {
     total(paid_for.filter(one => one.line == at).map(one => one.paid))
   })
+}
+
+// Rounds each line down, and then gives one unit at a time to the line that's owed the most.
+pub fn averages(sums: [i128], years: Int) -> List<i128> {
+  var rounded = sums.map(sum => sum / years)
+  while (2 * rounded.sum() + 1) * years <= 2 * sums.sum() {
+    owed = List.filled_by(sums.size, at => sums[at] - rounded[at] * years)
+    rounded[owed.find(owed.max() else 0) else 0] += 1
+  }
+
+  rounded
 }

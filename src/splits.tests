@@ -1,3 +1,5 @@
+import ./plain
+
 fn averages(sums: List<i128>, years: Count) -> List<Loss> { Split.new(sums, years).averages }
 
 test averages {
@@ -19,12 +21,6 @@ test "the largest sums are split exactly" {
 type Years = Int where 1 <= it <= 12
 
 test "units go one at a time to the line that's owed the most" (paid: List<u8>, years: Years) {
-  sums = paid.map(sum => Int(sum))
-  var expected: List<Loss> = sums.map(sum => sum / years)
-  while (2 * expected.sum() + 1) * years <= 2 * sums.sum() {
-    owed = List.filled_by(sums.size, at => sums[at] - expected[at] * years)
-    expected[owed.find(owed.max() else 0) else 0] += 1
-  }
-
-  expect averages(sums.map(sum => i128(sum)), years) == expected
+  sums = paid.map(sum => i128(sum))
+  expect averages(sums, years).map(average => i128(average)) == plain.averages(sums, years)
 }

@@ -23,12 +23,12 @@ pub fn expected_lines(source: [u8], seed: Int, years: Int, sizes: [Int]) -> List
   parsed = model.parse(source)
   claims = List.filled_by(years, index => plain.claims_of(parsed, seed, index))
   ranked = plain.ranked(claims.map(year => year.sum(one => one.paid)))
-  means = plain_averages(plain.by_line(parsed, claims.flat_map(year => year)), years)
+  means = plain.averages(plain.by_line(parsed, claims.flat_map(year => year)), years)
 
   var expected: List<Text> = ["Tail Line Sum Average Mean Capital"]
   for size in sizes {
     sums = plain.by_line(parsed, ranked[..size].flat_map(year => claims[year.index]))
-    averages = plain_averages(sums, size)
+    averages = plain.averages(sums, size)
     for at, line in parsed.lines {
       capital = averages[at] - means[at]
       expected.push("{size} {line.name} {sums[at]} {averages[at]} {means[at]} {capital}")
@@ -39,15 +39,4 @@ pub fn expected_lines(source: [u8], seed: Int, years: Int, sizes: [Int]) -> List
   }
 
   expected
-}
-
-// Rounds each line down, and then gives one unit at a time to the line that's owed the most.
-pub fn plain_averages(sums: [i128], years: Int) -> List<i128> {
-  var averages = sums.map(sum => sum / years)
-  while (2 * averages.sum() + 1) * years <= 2 * sums.sum() {
-    owed = List.filled_by(sums.size, at => sums[at] - averages[at] * years)
-    averages[owed.find(owed.max() else 0) else 0] += 1
-  }
-
-  averages
 }
