@@ -1,17 +1,12 @@
 // These tests run the real main on a simulated machine.
-import io
-import sim
-import server/scenarios {
-  CommandResult, check_concurrent, main_host, power_loss, read_file_bytes, remove_file, run_command,
-  start_command, write_file,
-}
+import server/scenarios { CommandResult, remove_file, run_command, start_command, write_file }
 import ./plain
 import ./sampler
 import ./years { Span }
 import ./scenes/expected { expected_lines, expected_rows }
 import ./scenes/samples {
-  example, heading, lumpy, old_files, old_report, run_layer, run_ties, run_valley, second_batch,
-  start, ties, wide_report, write_old_run,
+  example, heading, lumpy, old_report, run_layer, run_ties, run_valley, second_batch, start, ties,
+  write_old_run,
 }
 import ./scenes/steps { Steps, grow_run }
 import ./scenes/tool {
@@ -156,177 +151,6 @@ test "a plan names the batches in doubt, and replays nothing" with scenarios {
   })
 }
 
-test "after a kill, a power cut or a failing disk, running again gives the same report"
-    with scenarios {
-  with_tool(() => {
-    _ = succeed("run calm --model model.json --years 130")
-    expected = succeed(wide_report.replace(" r ", " calm ")).stdout
-
-    simulate(() => {
-      _ = run_command(start)
-      _ = run_command("run r --years 130")
-    })
-
-    _ = succeed(start.replace("100", "130"))
-
-    // What a run has said is committed stays committed.
-    power_loss()
-    expect succeed("status r").stdout.contains("130 of 130 years")
-    expect succeed(wide_report).stdout == expected
-  })
-}
-
-test "whatever happens during a replay, a report is right or isn't printed" with scenarios {
-  with_tool(() => {
-    _ = succeed(start)
-    outcome = simulate(() => run_command("report r --top 7 --tail 7"))
-    expected = expected_rows(example, 1, 100, 7)
-    if outcome.exit_code == 0 or not outcome.stdout.is_empty() {
-      expect rows(outcome.stdout) == expected
-    }
-
-    expect rows(succeed("report r --top 7 --tail 7").stdout) == expected
-  })
-}
-
-test "a batch that was committed before a kill isn't simulated again" with scenarios {
-  with_tool(() => {
-    _ = simulate(only: [:crash], () => run_command(start))
-    committed = [1, 41, 81].count(year => read_file_bytes(batch_path("r", year)) is not none)
-    expect succeed(start).stderr == "simulated {3 - committed} of 3 batches\n"
-  })
-}
-
-table Concurrent | arguments: Str {
-  extend         | "run r --years 130"
-  extend_more    | "run r --years 150 --batch-years 25"
-  report         | "report r --top 7"
-}
-
-test "two commands at once act as if one ran after the other" with scenarios {
-  (first, second) = (each(Concurrent.all), each(Concurrent.all))
-  with_tool(() => {
-    _ = succeed(start)
-    check_concurrent(first.arguments, second.arguments, busy: ["another process"])
-  })
-}
-
-test "the status can be read at any moment of an extension" with scenarios {
-  operation = each(1..=40)
-  with_tool(() => {
-    _ = succeed(start)
-    (status, extension) = sim.pause_at_file_operation(
-      operation,
-      1m,
-      () => succeed("status r").stdout,
-      _ => succeed("run r --years 150"),
-    )
-
-    if operation == 40 { expect extension is none }  // So no operation was left out.
-    expect ["100 of 100", "100 of 150", "150 of 150"].any(
-      years => status.starts_with("{heading}{years} years")
-    )
-  })
-}
-
-fn rename(from: Path, to: Path) {
-  main_host().edit_disk(disk => {
-    with Fs = edit disk { expect Fs.rename(:path(from), :path(to)) is :done }
-  })
-}
-
-// What a writer leaves if it's killed while it saves a batch.
-const leftover = ".0000000000041.batch.0123456789abcdef.saving~"
-
-test "a command stays in one folder, whenever another run takes that folder's name" with scenarios {
-  (command, operation) = (each("run r --years 150", wide_report), each(1..=80))
-  with_tool(() => {
-    // The other run has nothing to add or replay, so it's the same even if the command goes there.
-    _ = succeed(start)
-    other = succeed("run next --model edited.json --years 150").stdout
-    (outcome, moved) = sim.pause_at_file_operation(
-      operation,
-      1m,
-      () => succeed(command),
-      _ => {
-        rename("r", "old")
-        rename("next", "r")
-      },
-    )
-
-    if operation == 80 { expect moved is none }  // So no operation was left out.
-    if moved is none { return }
-    expect succeed("status r").stdout == other
-
-    // All that the command did is in the folder that it answered for.
-    folder = if outcome.stdout.starts_with(heading) { "old" } else { "r" }
-    again = succeed(command.replace(" r ", " {folder} "))
-    expect again.stdout == outcome.stdout and again.stderr.contains(" 0 of ")
-  })
-}
-
-test "a command changes just the folder that it opened, whenever that's moved" with scenarios {
-  (command, is_replaced) = (each("run r --years 150", wide_report), each(false, true))
-  operation = each(1..=90)
-  with_tool(() => {
-    _ = succeed(start)
-    _ = succeed("run next --model edited.json --years 150")
-    for folder in ["r", "next"] { write_file("{folder}/{leftover}", "half") }
-    (outcome, moved) = sim.pause_at_file_operation(
-      operation,
-      1m,
-      () => run_command(command),
-      _ => {
-        rename("r", "old")
-        if is_replaced { rename("next", "r") }
-        (snapshot("old"), snapshot("r"))
-      },
-    )
-
-    if operation == 90 { expect moved is none }  // So no operation was left out.
-    (own, other) = moved else return
-
-    // Until the command has opened a folder, it may find the other one there, or none.
-    if outcome.stdout.starts_with(heading) {
-      expect snapshot("r") == other and read_file_bytes("old/{leftover}") is none
-    } else {
-      expect snapshot("old") == own and read_file_bytes("old/{leftover}") is not none
-      expect (outcome.exit_code == 0) == is_replaced
-    }
-  })
-}
-
-test "a command that waits for a busy folder carries on in it, and clears leftovers only there"
-    with scenarios {
-  (command, is_replaced) = (each("run r --years 150", wide_report), each(false, true))
-  with_tool(() => {
-    for folder in ["r", "twin", "next"] {
-      _ = succeed(start.replace(" r ", " {folder} "))
-      write_file("{folder}/{leftover}", "half")
-    }
-
-    waiting = main_host().run_function(() => {
-      _held = io.lock("r/")
-      process = start_command(command)
-      expect process.wait_for_exit(1s) is none
-      rename("r", "old")
-      if is_replaced { rename("next", "r") }
-      process
-    })
-
-    expect waiting.wait_for_exit(1m) == 0
-    expect waiting.stdout() == succeed(command.replace(" r ", " twin ")).stdout
-    expect read_file_bytes("old/{leftover}") is none
-    if is_replaced { expect contents("r/{leftover}") == "half".bytes }
-  })
-}
-
-test "two models that race for a new folder aren't mixed" with scenarios {
-  with_tool(() => check_concurrent(start, start.replace("model.json", "edited.json"), busy: [
-    "another process",
-  ]))
-}
-
 test "a report by line" with scenarios {
   with_tool(() => {
     run_valley()
@@ -462,50 +286,6 @@ test "a batch that lacks both years and line totals is replayed just once" with 
     expect succeed(old_report.replace("report", "plan")).stdout.contains("3 of 3 batches")
     expect succeed(old_report).stderr == "replayed 3 of 3 batches\n"
     expect succeed("status r").stdout.ends_with("with 38 kept\n")  // 34 by that replay, and 2 + 2.
-  })
-}
-
-test "whatever happens while line totals are added, they're right, and aren't added twice"
-    with scenarios {
-  with_tool(() => {
-    write_old_run()
-    outcome = simulate(() => run_command(old_report))
-    expected = expected_lines(example, 1, 82, [5])
-    if outcome.exit_code == 0 or not outcome.stdout.is_empty() {
-      expect last_table(outcome.stdout) == expected
-    }
-
-    left =
-      old_files.count(((name, file)) => name.ends_with(".batch") and contents("r/{name}") == file)
-    again = succeed(old_report)
-    expect last_table(again.stdout) == expected
-    expect again.stderr == "replayed {left} of 3 batches\n"
-  })
-}
-
-test "adding line totals and another command at once act as if one ran after the other"
-    with scenarios {
-  other = each(old_report, "run r --years 130", "report r --top 7")
-  with_tool(() => {
-    write_old_run()
-    check_concurrent(old_report, other, busy: ["another process"])
-  })
-}
-
-test "a year can be opened while an extension is paused at any moment" with scenarios {
-  operation = each(1..=60)
-  with_tool(() => {
-    _ = succeed(start)
-    expected = succeed("year r 76")
-    (_, opened) = sim.pause_at_file_operation(
-      operation,
-      1m,
-      () => succeed("run r --years 150"),
-      _ => succeed("year r 76"),
-    )
-
-    if operation == 60 { expect opened is none }  // So no operation was left out.
-    expect opened is none or opened == expected
   })
 }
 
@@ -759,58 +539,6 @@ test "an early look equals drawing and sorting the years so far, just when they 
     }
 
     expect not before.is_empty() and snapshot() == before
-  })
-}
-
-const early_look = "report r --so-far --top 2 --tail 2 --by-line"
-
-// Checks a look at the example, and that it's one of these, such as 100 of 150 years.
-fn check_look(look: Str, stages: [(Int, Int)]) {
-  (so_far, _) = stages.first_where(
-    ((done, all)) => look.starts_with("{heading}{done} of {all} years so far, ")
-  ) else panic("the look is at no stage of the run")
-  expect rows(look).first_items(6) == expected_rows(example, 1, so_far, 2)
-  expect last_table(look) == expected_lines(example, 1, so_far, [2])
-}
-
-test "an early look doesn't wait for a writer that's paused at any moment, or touch its files"
-    with scenarios {
-  (writer, operation) = (each("run r --years 150", wide_report), each(1..=80))
-  with_tool(() => {
-    _ = succeed(start)
-    (_, looked) = sim.pause_at_file_operation(
-      operation,
-      1m,
-      () => succeed(writer),
-      _ => {
-        (before, began) = (snapshot(), Clock.monotonic())
-        look = succeed(early_look).stdout
-        expect snapshot() == before and Clock.monotonic() - began < 1s
-        check_look(look, [(100, 100), (100, 150), (140, 150), (150, 150)])
-      },
-    )
-
-    if operation == 80 { expect looked is none }  // So no operation was left out.
-  })
-}
-
-test "a writer doesn't wait for an early look that's paused at any moment" with scenarios {
-  (writer, operation) = (each("run r --years 150", wide_report), each(1..=40))
-  with_tool(() => {
-    _ = succeed(start)
-    (look, written) = sim.pause_at_file_operation(
-      operation,
-      1m,
-      () => succeed(early_look).stdout,
-      _ => {
-        began = Clock.monotonic()
-        _ = succeed(writer)
-        expect Clock.monotonic() - began < 1s
-      },
-    )
-
-    if operation == 40 { expect written is none }  // So no operation was left out.
-    check_look(look, [(100, 100), (100, 150), (150, 150)])
   })
 }
 

@@ -1,0 +1,218 @@
+// What happens while a command is at work: another command, or a move of its folder.
+import io
+import sim
+import server/scenarios {
+  check_concurrent, main_host, read_file_bytes, run_command, start_command, write_file,
+}
+import ../main { with_tool }
+import ./expected { expected_lines, expected_rows }
+import ./samples { example, heading, old_report, start, wide_report, write_old_run }
+import ./tool { contents, last_table, rows, snapshot, succeed }
+
+table Concurrent | arguments: Str {
+  extend         | "run r --years 130"
+  extend_more    | "run r --years 150 --batch-years 25"
+  report         | "report r --top 7"
+}
+
+test "two commands at once act as if one ran after the other" with scenarios {
+  (first, second) = (each(Concurrent.all), each(Concurrent.all))
+  with_tool(() => {
+    _ = succeed(start)
+    check_concurrent(first.arguments, second.arguments, busy: ["another process"])
+  })
+}
+
+test "adding line totals and another command at once act as if one ran after the other"
+    with scenarios {
+  other = each(old_report, "run r --years 130", "report r --top 7")
+  with_tool(() => {
+    write_old_run()
+    check_concurrent(old_report, other, busy: ["another process"])
+  })
+}
+
+test "two models that race for a new folder aren't mixed" with scenarios {
+  with_tool(() => check_concurrent(start, start.replace("model.json", "edited.json"), busy: [
+    "another process",
+  ]))
+}
+
+test "the status can be read at any moment of an extension" with scenarios {
+  operation = each(1..=40)
+  with_tool(() => {
+    _ = succeed(start)
+    (status, extension) = sim.pause_at_file_operation(
+      operation,
+      1m,
+      () => succeed("status r").stdout,
+      _ => succeed("run r --years 150"),
+    )
+
+    if operation == 40 { expect extension is none }  // So no operation was left out.
+    expect ["100 of 100", "100 of 150", "150 of 150"].any(
+      years => status.starts_with("{heading}{years} years")
+    )
+  })
+}
+
+test "a year can be opened while an extension is paused at any moment" with scenarios {
+  operation = each(1..=60)
+  with_tool(() => {
+    _ = succeed(start)
+    expected = succeed("year r 76")
+    (_, opened) = sim.pause_at_file_operation(
+      operation,
+      1m,
+      () => succeed("run r --years 150"),
+      _ => succeed("year r 76"),
+    )
+
+    if operation == 60 { expect opened is none }  // So no operation was left out.
+    expect opened is none or opened == expected
+  })
+}
+
+const early_look = "report r --so-far --top 2 --tail 2 --by-line"
+
+// Checks a look at the example, and that it's one of these, such as 100 of 150 years.
+fn check_look(look: Str, stages: [(Int, Int)]) {
+  (so_far, _) = stages.first_where(
+    ((done, all)) => look.starts_with("{heading}{done} of {all} years so far, ")
+  ) else panic("the look is at no stage of the run")
+  expect rows(look).first_items(6) == expected_rows(example, 1, so_far, 2)
+  expect last_table(look) == expected_lines(example, 1, so_far, [2])
+}
+
+test "an early look doesn't wait for a writer that's paused at any moment, or touch its files"
+    with scenarios {
+  (writer, operation) = (each("run r --years 150", wide_report), each(1..=80))
+  with_tool(() => {
+    _ = succeed(start)
+    (_, looked) = sim.pause_at_file_operation(
+      operation,
+      1m,
+      () => succeed(writer),
+      _ => {
+        (before, began) = (snapshot(), Clock.monotonic())
+        look = succeed(early_look).stdout
+        expect snapshot() == before and Clock.monotonic() - began < 1s
+        check_look(look, [(100, 100), (100, 150), (140, 150), (150, 150)])
+      },
+    )
+
+    if operation == 80 { expect looked is none }  // So no operation was left out.
+  })
+}
+
+test "a writer doesn't wait for an early look that's paused at any moment" with scenarios {
+  (writer, operation) = (each("run r --years 150", wide_report), each(1..=40))
+  with_tool(() => {
+    _ = succeed(start)
+    (look, written) = sim.pause_at_file_operation(
+      operation,
+      1m,
+      () => succeed(early_look).stdout,
+      _ => {
+        began = Clock.monotonic()
+        _ = succeed(writer)
+        expect Clock.monotonic() - began < 1s
+      },
+    )
+
+    if operation == 40 { expect written is none }  // So no operation was left out.
+    check_look(look, [(100, 100), (100, 150), (150, 150)])
+  })
+}
+
+fn rename(from: Path, to: Path) {
+  main_host().edit_disk(disk => {
+    with Fs = edit disk { expect Fs.rename(:path(from), :path(to)) is :done }
+  })
+}
+
+// What a writer leaves if it's killed while it saves a batch.
+const leftover = ".0000000000041.batch.0123456789abcdef.saving~"
+
+test "a command stays in one folder, whenever another run takes that folder's name" with scenarios {
+  (command, operation) = (each("run r --years 150", wide_report), each(1..=80))
+  with_tool(() => {
+    // The other run has nothing to add or replay, so it's the same even if the command goes there.
+    _ = succeed(start)
+    other = succeed("run next --model edited.json --years 150").stdout
+    (outcome, moved) = sim.pause_at_file_operation(
+      operation,
+      1m,
+      () => succeed(command),
+      _ => {
+        rename("r", "old")
+        rename("next", "r")
+      },
+    )
+
+    if operation == 80 { expect moved is none }  // So no operation was left out.
+    if moved is none { return }
+    expect succeed("status r").stdout == other
+
+    // All that the command did is in the folder that it answered for.
+    folder = if outcome.stdout.starts_with(heading) { "old" } else { "r" }
+    again = succeed(command.replace(" r ", " {folder} "))
+    expect again.stdout == outcome.stdout and again.stderr.contains(" 0 of ")
+  })
+}
+
+test "a command changes just the folder that it opened, whenever that's moved" with scenarios {
+  (command, is_replaced) = (each("run r --years 150", wide_report), each(false, true))
+  operation = each(1..=90)
+  with_tool(() => {
+    _ = succeed(start)
+    _ = succeed("run next --model edited.json --years 150")
+    for folder in ["r", "next"] { write_file("{folder}/{leftover}", "half") }
+    (outcome, moved) = sim.pause_at_file_operation(
+      operation,
+      1m,
+      () => run_command(command),
+      _ => {
+        rename("r", "old")
+        if is_replaced { rename("next", "r") }
+        (snapshot("old"), snapshot("r"))
+      },
+    )
+
+    if operation == 90 { expect moved is none }  // So no operation was left out.
+    (own, other) = moved else return
+
+    // Until the command has opened a folder, it may find the other one there, or none.
+    if outcome.stdout.starts_with(heading) {
+      expect snapshot("r") == other and read_file_bytes("old/{leftover}") is none
+    } else {
+      expect snapshot("old") == own and read_file_bytes("old/{leftover}") is not none
+      expect (outcome.exit_code == 0) == is_replaced
+    }
+  })
+}
+
+test "a command that waits for a busy folder carries on in it, and clears leftovers only there"
+    with scenarios {
+  (command, is_replaced) = (each("run r --years 150", wide_report), each(false, true))
+  with_tool(() => {
+    for folder in ["r", "twin", "next"] {
+      _ = succeed(start.replace(" r ", " {folder} "))
+      write_file("{folder}/{leftover}", "half")
+    }
+
+    waiting = main_host().run_function(() => {
+      _held = io.lock("r/")
+      process = start_command(command)
+      expect process.wait_for_exit(1s) is none
+      rename("r", "old")
+      if is_replaced { rename("next", "r") }
+      process
+    })
+
+    expect waiting.wait_for_exit(1m) == 0
+    expect waiting.stdout() == succeed(command.replace(" r ", " twin ")).stdout
+    expect read_file_bytes("old/{leftover}") is none
+    if is_replaced { expect contents("r/{leftover}") == "half".bytes }
+  })
+}
