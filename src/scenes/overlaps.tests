@@ -38,18 +38,24 @@ test "two models that race for a new folder aren't mixed" with scenarios {
   ]))
 }
 
+// No command here makes this many file operations.
+const most_operations = 90
+
+// Pauses `first` before a file operation, and runs `second` meanwhile. The test is run once for
+// each operation. The second result is none if `first` had ended by then.
+fn pause_anywhere<A, B>(first: concurrent fn() -> A, second: concurrent fn() -> B) -> (A, B?) {
+  operation = each(1..=most_operations)
+  results = sim.pause_at_file_operation(operation, 1m, first, _ => second())
+  if operation == most_operations { expect results.1 is none }  // So no operation was left out.
+  results
+}
+
 test "the status can be read at any moment of an extension" with scenarios {
-  operation = each(1..=40)
   with_tool(() => {
     _ = succeed(start)
-    (status, extension) = sim.pause_at_file_operation(
-      operation,
-      1m,
-      () => succeed("status r").stdout,
-      _ => succeed("run r --years 150"),
-    )
+    (status, _) =
+      pause_anywhere(() => succeed("status r").stdout, () => succeed("run r --years 150"))
 
-    if operation == 40 { expect extension is none }  // So no operation was left out.
     expect ["100 of 100", "100 of 150", "150 of 150"].any(
       years => status.starts_with("{heading}{years} years")
     )
@@ -57,18 +63,11 @@ test "the status can be read at any moment of an extension" with scenarios {
 }
 
 test "a year can be opened while an extension is paused at any moment" with scenarios {
-  operation = each(1..=60)
   with_tool(() => {
     _ = succeed(start)
     expected = succeed("year r 76")
-    (_, opened) = sim.pause_at_file_operation(
-      operation,
-      1m,
-      () => succeed("run r --years 150"),
-      _ => succeed("year r 76"),
-    )
+    (_, opened) = pause_anywhere(() => succeed("run r --years 150"), () => succeed("year r 76"))
 
-    if operation == 60 { expect opened is none }  // So no operation was left out.
     expect opened is none or opened == expected
   })
 }
@@ -86,41 +85,34 @@ fn check_look(look: Str, stages: [(Int, Int)]) {
 
 test "an early look doesn't wait for a writer that's paused at any moment, or touch its files"
     with scenarios {
-  (writer, operation) = (each("run r --years 150", wide_report), each(1..=80))
+  writer = each("run r --years 150", wide_report)
   with_tool(() => {
     _ = succeed(start)
-    (_, looked) = sim.pause_at_file_operation(
-      operation,
-      1m,
+    _ = pause_anywhere(
       () => succeed(writer),
-      _ => {
+      () => {
         (before, began) = (snapshot(), Clock.monotonic())
         look = succeed(early_look).stdout
         expect snapshot() == before and Clock.monotonic() - began < 1s
         check_look(look, [(100, 100), (100, 150), (140, 150), (150, 150)])
       },
     )
-
-    if operation == 80 { expect looked is none }  // So no operation was left out.
   })
 }
 
 test "a writer doesn't wait for an early look that's paused at any moment" with scenarios {
-  (writer, operation) = (each("run r --years 150", wide_report), each(1..=40))
+  writer = each("run r --years 150", wide_report)
   with_tool(() => {
     _ = succeed(start)
-    (look, written) = sim.pause_at_file_operation(
-      operation,
-      1m,
+    (look, _) = pause_anywhere(
       () => succeed(early_look).stdout,
-      _ => {
+      () => {
         began = Clock.monotonic()
         _ = succeed(writer)
         expect Clock.monotonic() - began < 1s
       },
     )
 
-    if operation == 40 { expect written is none }  // So no operation was left out.
     check_look(look, [(100, 100), (100, 150), (150, 150)])
   })
 }
@@ -135,22 +127,19 @@ fn rename(from: Path, to: Path) {
 const leftover = ".0000000000041.batch.0123456789abcdef.saving~"
 
 test "a command stays in one folder, whenever another run takes that folder's name" with scenarios {
-  (command, operation) = (each("run r --years 150", wide_report), each(1..=80))
+  command = each("run r --years 150", wide_report)
   with_tool(() => {
     // The other run has nothing to add or replay, so it's the same even if the command goes there.
     _ = succeed(start)
     other = succeed("run next --model edited.json --years 150").stdout
-    (outcome, moved) = sim.pause_at_file_operation(
-      operation,
-      1m,
+    (outcome, moved) = pause_anywhere(
       () => succeed(command),
-      _ => {
+      () => {
         rename("r", "old")
         rename("next", "r")
       },
     )
 
-    if operation == 80 { expect moved is none }  // So no operation was left out.
     if moved is none { return }
     expect succeed("status r").stdout == other
 
@@ -163,23 +152,19 @@ test "a command stays in one folder, whenever another run takes that folder's na
 
 test "a command changes just the folder that it opened, whenever that's moved" with scenarios {
   (command, is_replaced) = (each("run r --years 150", wide_report), each(false, true))
-  operation = each(1..=90)
   with_tool(() => {
     _ = succeed(start)
     _ = succeed("run next --model edited.json --years 150")
     for folder in ["r", "next"] { write_file("{folder}/{leftover}", "half") }
-    (outcome, moved) = sim.pause_at_file_operation(
-      operation,
-      1m,
+    (outcome, moved) = pause_anywhere(
       () => run_command(command),
-      _ => {
+      () => {
         rename("r", "old")
         if is_replaced { rename("next", "r") }
         (snapshot("old"), snapshot("r"))
       },
     )
 
-    if operation == 90 { expect moved is none }  // So no operation was left out.
     (own, other) = moved else return
 
     // Until the command has opened a folder, it may find the other one there, or none.
