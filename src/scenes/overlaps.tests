@@ -126,36 +126,18 @@ fn rename(from: Path, to: Path) {
 // What a writer leaves if it's killed while it saves a batch.
 const leftover = ".0000000000041.batch.0123456789abcdef.saving~"
 
-test "a command stays in one folder, whenever another run takes that folder's name" with scenarios {
+test "a command works in just the folder that it opened, at whatever moment that's moved"
+    with scenarios {
   command = each("run r --years 150", wide_report)
+  (is_replaced, has_leftovers) = (each(false, true), each(false, true))
   with_tool(() => {
     // The other run has nothing to add or replay, so it's the same even if the command goes there.
     _ = succeed(start)
-    other = succeed("run next --model edited.json --years 150").stdout
-    (outcome, moved) = pause_anywhere(
-      () => succeed(command),
-      () => {
-        rename("r", "old")
-        rename("next", "r")
-      },
-    )
+    other_status = succeed("run next --model edited.json --years 150").stdout
+    if has_leftovers {
+      for folder in ["r", "next"] { write_file("{folder}/{leftover}", "half") }
+    }
 
-    if moved is none { return }
-    expect succeed("status r").stdout == other
-
-    // All that the command did is in the folder that it answered for.
-    folder = if outcome.stdout.starts_with(heading) { "old" } else { "r" }
-    again = succeed(command.replace(" r ", " {folder} "))
-    expect again.stdout == outcome.stdout and again.stderr.contains(" 0 of ")
-  })
-}
-
-test "a command changes just the folder that it opened, whenever that's moved" with scenarios {
-  (command, is_replaced) = (each("run r --years 150", wide_report), each(false, true))
-  with_tool(() => {
-    _ = succeed(start)
-    _ = succeed("run next --model edited.json --years 150")
-    for folder in ["r", "next"] { write_file("{folder}/{leftover}", "half") }
     (outcome, moved) = pause_anywhere(
       () => run_command(command),
       () => {
@@ -165,14 +147,23 @@ test "a command changes just the folder that it opened, whenever that's moved" w
       },
     )
 
-    (own, other) = moved else return
-
     // Until the command has opened a folder, it may find the other one there, or none.
-    if outcome.stdout.starts_with(heading) {
-      expect snapshot("r") == other and read_file_bytes("old/{leftover}") is none
-    } else {
-      expect snapshot("old") == own and read_file_bytes("old/{leftover}") is not none
-      expect (outcome.exit_code == 0) == is_replaced
+    found_its_own = outcome.stdout.starts_with(heading)
+    expect (outcome.exit_code == 0) == (found_its_own or is_replaced)
+    (own, other) = moved else {
+      expect found_its_own
+      return
+    }
+
+    // The folder that it didn't open is left alone.
+    if found_its_own { expect snapshot("r") == other } else { expect snapshot("old") == own }
+    expect (read_file_bytes("old/{leftover}") is not none) == (has_leftovers and not found_its_own)
+    if is_replaced { expect succeed("status r").stdout == other_status }
+
+    // All that the command did is in the folder that it answered for.
+    if outcome.exit_code == 0 {
+      again = succeed(if found_its_own { command.replace(" r ", " old ") } else { copy command })
+      expect again.stdout == outcome.stdout and again.stderr.contains(" 0 of ")
     }
   })
 }
