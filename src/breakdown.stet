@@ -6,7 +6,7 @@ import ./ledger { Ledger }
 import ./model { Model }
 import ./sampler { add_by_line, are_line_totals, draws, indexes, lines_add_up, year_loss }
 import ./splits { Split }
-import ./tail { is_sorted_run }
+import ./tail { Ranking, is_sorted_run }
 import ./years { Count, Loss, Year }
 
 // `tails` is in the order of the query.
@@ -75,13 +75,15 @@ pub proof fn exact_lines_add_up(
   }
 }
 
-// Breaks down a finished run that has kept the query's years.
-pub fn Breakdown.new(ledger: Ledger, model: Model, query: Query) -> Breakdown {
+// Breaks down a finished run that has kept the years of the query's tails.
+pub fn Breakdown.new(ledger: Ledger, model: Model, ranking: Ranking, query: Query) -> Breakdown {
+  proved require every size in query.tail_sizes { size <= ranking.exact_size }
   proved require every batch in ledger.batches { batch.line_totals is not none }
   claim every losses: List<Loss>, sorted: List<Year> {
     if succeeds
         and ledger.records(losses)
         and is_sorted_run(sorted, losses)
+        and ranking.is_top_of(ledger, sorted)
         and all_have_true_lines(ledger, model) {
       result.is_exact(query, model, ledger.origin.seed, sorted)
     }
@@ -91,15 +93,15 @@ pub fn Breakdown.new(ledger: Ledger, model: Model, query: Query) -> Breakdown {
   claim every losses: List<Loss>, sorted: List<Year> {
     if ledger.records(losses)
         and is_sorted_run(sorted, losses)
+        and ranking.is_top_of(ledger, sorted)
         and draws(model, ledger.origin.seed, losses) {
       succeeds
     }
   }
 
-  :exact(worst) = tail.assess(ledger, query.depth()) else panic("the query's years are kept")
   Breakdown {
     run: Split.new(line_totals(ledger, model), ledger.years),
-    tails: split_tails(model, ledger.origin.seed, worst, query.tail_sizes),
+    tails: split_tails(model, ledger.origin.seed, ranking.worst, query.tail_sizes),
   }
 }
 

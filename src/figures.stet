@@ -1,6 +1,6 @@
 // The numbers in a report.
 import ./ledger { Ledger }
-import ./tail { Known, has_losses_of, is_sorted_run, is_tail_kept, is_tail_known }
+import ./tail { Ranking, is_tail_kept, is_tail_known }
 import ./years { Count, Loss, Year }
 
 // The `size` worst years. `threshold` is the smallest loss among them.
@@ -37,6 +37,25 @@ pub spec fn Reach.is_limit_of(self, ledger: Ledger, sorted: [Year], by_line: Boo
   }
 }
 
+pub fn Reach.new(ranking: Ranking, by_line: Bool) -> Reach {
+  claim every ledger: Ledger, sorted: List<Year> {
+    if ranking.is_top_of(ledger, sorted) { result.is_limit_of(ledger, sorted, by_line) }
+  }
+
+  Reach {
+    tail: if by_line { ranking.exact_size } else { ranking.worst.size },
+    top: ranking.exact_size,
+  }
+}
+
+pub fn Reach.covers(self, query: Query) -> Bool {
+  claim if @top <= @tail {
+    result == (query.top <= @top and every size in query.tail_sizes { size <= @tail })
+  }
+
+  query.top <= @top and query.depth() <= @tail
+}
+
 // Whether `average` is `sum / count` to the nearest whole unit, with halves going up.
 pub spec fn is_average(average: Int, sum: Int, count: Int) -> Bool {
   (2 * average - 1) * count <= 2 * sum < (2 * average + 1) * count
@@ -60,53 +79,11 @@ pub spec fn are_exact(figures: Figures, query: Query, losses: [Loss], sorted: [Y
     and every i, size in query.tail_sizes { is_tail_of(figures.tails[i], size, sorted) }
 }
 
-// Returns the figures of a finished run, or none if a batch has to be replayed first.
-pub fn answer(ledger: Ledger, query: Query) -> Figures? {
+// Works out a finished run's figures, from a ranking that goes far enough for them.
+pub fn Figures.new(ledger: Ledger, ranking: Ranking, query: Query) -> Figures {
+  require query.top <= ranking.exact_size and query.depth() <= ranking.worst.size
   claim every losses: List<Loss>, sorted: List<Year> {
-    if ledger.records(losses) and is_sorted_run(sorted, losses) and result is some(figures) {
-      are_exact(figures, query, losses, sorted)
-    }
-  }
-
-  // There are figures unless a batch discarded a year that the query needs.
-  claim every losses: List<Loss>, sorted: List<Year> {
-    if ledger.records(losses) and is_sorted_run(sorted, losses) {
-      (result is not none) == is_tail_kept(ledger, sorted, query.depth())
-    }
-  }
-
-  :exact(worst) = tail.assess(ledger, query.depth()) else return none
-  Figures.new(ledger, query, worst)
-}
-
-// Like `answer`, but with no need for a discarded year that only ties with a tail's last loss. It
-// fails with the most that it would answer.
-pub fn look(ledger: Ledger, query: Query, by_line: Bool) -> Figures {
-  claim every losses: List<Loss>, sorted: List<Year> {
-    if ledger.records(losses) and is_sorted_run(sorted, losses) {
-      succeeds == query.is_settled(ledger, sorted, by_line)
-        and if succeeds { are_exact(result, query, losses, sorted) }
-    }
-  }
-
-  claim every reach: Reach, losses: List<Loss>, sorted: List<Year> {
-    if fails reach and ledger.records(losses) and is_sorted_run(sorted, losses) {
-      reach.is_limit_of(ledger, sorted, by_line)
-    }
-  }
-
-  known = Known.new(ledger)
-  reach = Reach { tail: if by_line { known.ranked } else { known.worst.size }, top: known.ranked }
-  if query.top > reach.top or query.depth() > reach.tail { fail reach }
-  Figures.new(ledger, query, known.worst)
-}
-
-fn Figures.new(ledger: Ledger, query: Query, worst: [Year]) -> Figures {
-  require query.depth() <= worst.size
-  claim every losses: List<Loss>, sorted: List<Year> {
-    if ledger.records(losses)
-        and has_losses_of(worst, sorted)
-        and worst[..query.top].is_prefix_of(sorted) {
+    if ledger.records(losses) and ranking.is_top_of(ledger, sorted) {
       are_exact(result, query, losses, sorted)
     }
   }
@@ -115,8 +92,8 @@ fn Figures.new(ledger: Ledger, query: Query, worst: [Year]) -> Figures {
   Figures {
     total,
     mean: average(total, ledger.years),
-    tails: query.tail_sizes.map(size => measure(worst, size)),
-    ranked: worst[..query.top],
+    tails: query.tail_sizes.map(size => measure(ranking.worst, size)),
+    ranked: ranking.worst[..query.top],
   }
 }
 

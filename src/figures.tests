@@ -1,8 +1,12 @@
 import ./plain { BatchYears, Draw, Keep, ledger_of }
 
+fn figures_of(ledger: Ledger, query: Query) -> Figures {
+  Figures.new(ledger, Ranking.new(ledger), query)
+}
+
 test "a small run, worked out by hand" {
   ledger = ledger_of([10, 0, 31, 7, 0, 31, 2, 12], batch_years: 3, keep: 2)
-  expect answer(ledger, Query { top: 2, tail_sizes: [3, 4, 1] }) == Figures {
+  expect figures_of(ledger, Query { top: 2, tail_sizes: [3, 4, 1] }) == Figures {
     total: 93,
     mean: 12,
     tails: [
@@ -14,32 +18,26 @@ test "a small run, worked out by hand" {
   }
 }
 
-test "there are no figures while any tail is in doubt" {
-  ledger = ledger_of([9, 8, 7, 1, 0, 0], batch_years: 3, keep: 2)
-  expect answer(ledger, Query { top: 1, tail_sizes: [2] }) is not none
-  expect answer(ledger, Query { top: 1, tail_sizes: [2, 3] }) is none
-  expect answer(ledger, Query { top: 3, tail_sizes: [2] }) is none
+test "a query's years aren't known while any tail is in doubt" {
+  ranking = Ranking.new(ledger_of([9, 8, 7, 1, 0, 0], batch_years: 3, keep: 2))
+  expect ranking.has_years(Query { top: 1, tail_sizes: [2] }.depth())
+  expect not ranking.has_years(Query { top: 1, tail_sizes: [2, 3] }.depth())
+  expect not ranking.has_years(Query { top: 3, tail_sizes: [2] }.depth())
 }
 
 test "a look takes a tied year for a tail's loss, but not for a list or a line" {
   // The 5 in year 2 was discarded, and ranks above the one that was kept.
   ledger = ledger_of([9, 5, 5, 0], batch_years: 2, keep: 1)
-  expect look(ledger, Query { top: 1, tail_sizes: [2] }, by_line: false).tails
-    == [Tail { size: 2, threshold: 5, sum: 14, average: 7 }]
-  expect look(ledger, Query { top: 1, tail_sizes: [2] }, by_line: true) fails Reach {
-    tail: 1,
-    top: 1,
-  }
+  tied = Query { top: 1, tail_sizes: [2] }
+  expect figures_of(ledger, tied).tails == [Tail { size: 2, threshold: 5, sum: 14, average: 7 }]
 
-  expect look(ledger, Query { top: 2, tail_sizes: [1] }, by_line: false) fails Reach {
-    tail: 2,
-    top: 1,
-  }
+  reach = Reach.new(Ranking.new(ledger), by_line: false)
+  expect reach == Reach { tail: 2, top: 1 } and reach.covers(tied)
+  expect not reach.covers(Query { top: 2, tail_sizes: [1] })
+  expect not reach.covers(Query { top: 1, tail_sizes: [3] })
 
-  expect look(ledger, Query { top: 1, tail_sizes: [3] }, by_line: false) fails Reach {
-    tail: 2,
-    top: 1,
-  }
+  by_line = Reach.new(Ranking.new(ledger), by_line: true)
+  expect by_line == Reach { tail: 1, top: 1 } and not by_line.covers(tied)
 }
 
 test "a look that's answered equals the report of a run that kept every year" (
@@ -50,12 +48,12 @@ test "a look that's answered equals the report of a run that kept every year" (
 ) {
   losses = [first.loss] + rest.map(draw => draw.loss)
   (ledger, whole) = (ledger_of(losses, batch_years, keep), ledger_of(losses, 1, 1))
+  reach = Reach.new(Ranking.new(ledger), by_line: false)
   for size in 1..=losses.size {
     for query in [Query { top: 1, tail_sizes: [size] }, Query { top: size, tail_sizes: [1] }] {
-      exact = answer(whole, query)
-      expect look(whole, query, by_line: false) == exact
-      figures = look(ledger, query, by_line: false) catch _ { continue }
-      expect figures == exact
+      expect Ranking.new(whole).has_years(size)
+      expect Reach.new(Ranking.new(whole), by_line: false).covers(query)
+      if reach.covers(query) { expect figures_of(ledger, query) == figures_of(whole, query) }
     }
   }
 }
@@ -63,7 +61,7 @@ test "a look that's answered equals the report of a run that kept every year" (
 test "the largest losses are averaged exactly" {
   largest = Int.max_value()
   ledger = ledger_of([largest, largest - 1, largest - 3], batch_years: 2, keep: 2)
-  figures = answer(ledger, Query { top: 1, tail_sizes: [2, 3] }) else panic("all is kept")
+  figures = figures_of(ledger, Query { top: 1, tail_sizes: [2, 3] })
   expect figures.tails.map(tail => tail.average) == [largest, largest - 1]
   expect figures.total == 3 * i128(largest) - 4
 }

@@ -188,7 +188,7 @@ fn report_so_far(folder: Path, question: Question) -> Text {
 
 fn plan(folder: Path, question: Question) -> Text {
   saved = runs.open(io.Folder.open_to_read(folder))
-  display.plan(saved, saved.batches_in_doubt(question))
+  display.plan(saved, saved.plan(question))
 }
 
 fn year(folder: Path, number: YearNumber, top: Count) -> Text {
@@ -214,7 +214,7 @@ fn perform(command: Command) {
 
   // So is a plan.
   claim before display.plan(shown, listed) {
-    command is :plan(_, options) and any runs.Run.batches_in_doubt(of, asked) returned given {
+    command is :plan(_, options) and any runs.Run.plan(of, asked) returned given {
       identical(of, shown) and asked == options.question() and given == listed
     }
   }

@@ -1,7 +1,7 @@
 import random
 import ./batches { summarize }
 import ./plain { Keep, ledger_of, origin }
-import ./tail
+import ./tail { Ranking }
 import ./years { Loss }
 
 type RunYears = Int where 1 <= it <= 600
@@ -53,7 +53,9 @@ test "exactly the batches that discarded a year of the tail are replayed" (
   replayed = run_search(edit ledger, losses, size)
   expect Set.of(replayed) == needed
   expect replayed.all(at => replayed.count(other => other == at) <= 2)
-  expect tail.assess(ledger, size) == :exact(worst)
+  ranking = Ranking.new(ledger)
+  expect ranking.has_years(size) and ranking.worst[..size] == worst
+  expect tail.batches_in_doubt(ledger, size).is_empty()
   expect run_search(edit ledger, losses, size).is_empty()
 }
 

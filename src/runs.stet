@@ -11,7 +11,7 @@ import ./replays { Search, widening_is_followed }
 import ./sampler { Drawn, Opened, draws }
 import ./settings { Conflict, Request }
 import ./store { Contents, Settings }
-import ./tail { is_sorted_run, is_tail_kept, needs_replay }
+import ./tail { Ranking, is_sorted_run, is_tail_kept, needs_replay }
 import ./widths { Width }
 import ./years { Count, Index, Loss, Span, Year, YearNumber, is_distinct }
 
@@ -379,13 +379,13 @@ pub fn report(path: Path, question: Question) -> Report {
   }
 
   // Only a file that's untrue can lead to the panic below.
-  claim before figures.answer(ledger, query) {
+  claim before Ranking.has_years(ranking, size) {
     every losses: List<Loss>, sorted: List<Year> {
       every open(_) returned saved {
         if saved.draws(losses)
             and saved.ledger.agrees_with(losses)
             and is_sorted_run(sorted, losses) {
-          if figures.answer(ledger, query) returns exact { exact is not none }
+          ranking.has_years(size)
         }
       }
     }
@@ -400,9 +400,12 @@ pub fn report(path: Path, question: Question) -> Report {
   var batches_replayed = run.replay(folder, query.depth())
   if question.by_line { batches_replayed += run.add_line_totals(folder) }
 
-  exact = figures.answer(run.ledger, query) else panic("the search left a batch in doubt")
+  ranking = Ranking.new(run.ledger)
+  if not ranking.has_years(query.depth()) { panic("the search left a batch in doubt") }
+
+  exact = Figures.new(run.ledger, ranking, query)
   by_line = if question.by_line {
-    Breakdown.new(run.ledger, run.settings.model, query)
+    Breakdown.new(run.ledger, run.settings.model, ranking, query)
   } else {
     none
   }
@@ -511,12 +514,13 @@ pub fn report_so_far(path: Path, question: Question) -> Report {
     }
   }
 
-  exact = figures.look(run.ledger, query, question.by_line) catch reach {
-    fail Problem.too_few_kept(reach)
-  }
+  ranking = Ranking.new(run.ledger)
+  reach = Reach.new(ranking, question.by_line)
+  if not reach.covers(query) { fail Problem.too_few_kept(reach) }
 
+  exact = Figures.new(run.ledger, ranking, query)
   by_line = if question.by_line {
-    Breakdown.new(run.ledger, run.settings.model, query)
+    Breakdown.new(run.ledger, run.settings.model, ranking, query)
   } else {
     none
   }
@@ -745,7 +749,7 @@ fn Run.add_line_totals(edit self, folder: io.Folder) -> Int {
 // Returns the batches whose ceilings don't rule them out, or that lack line totals which the
 // question needs. A report replays no others, and may replay fewer, since each replay can raise the
 // cutoff above more ceilings.
-pub fn Run.batches_in_doubt(self, question: Question) -> List<Size> {
+pub fn Run.plan(self, question: Question) -> List<Size> {
   claim every losses: List<Loss>, sorted: List<Year> {
     if succeeds and @ledger.agrees_with(losses) and is_sorted_run(sorted, losses) {
       depth = @query(question).depth()
@@ -758,11 +762,7 @@ pub fn Run.batches_in_doubt(self, question: Question) -> List<Size> {
     }
   }
 
-  for_tail = match tail.assess(@ledger, @query(question).depth()) {
-    :exact(_) => Set<Size>()
-    :in_doubt(positions) => Set.of(positions)
-  }
-
+  for_tail = Set.of(tail.batches_in_doubt(@ledger, @query(question).depth()))
   var listed = List<Size>()
   for at, batch in @ledger.batches {
     invariant every i in 0..at {

@@ -1,12 +1,15 @@
-// Finds a run's worst years from what its batches kept, or says which batches stand in the way.
+// Finds a run's worst years from what its batches kept, or says which batches stand in the way. It
+// goes by the ceilings alone, and so is a check on the search in replays.stet.
 part proofs/tail
 
 import ./batches { Batch, is_under }
 import ./ledger { Ledger }
 import ./years { Count, Loss, Year, is_distinct, is_ranked, sort_worst_first }
 
-// `in_doubt` holds the positions of the batches that may have discarded a year of the tail.
-pub type Assessment = exact(List<Year>) | in_doubt(List<Size>)
+// The top of a run's ranking, as far as the kept years give its losses. The first `exact_size` of
+// `worst` are the very years. The rest tie with the highest ceiling, so they may be standing in for
+// earlier years that were discarded.
+pub data Ranking { worst: List<Year>, exact_size: Size }
 
 // Whether `sorted` is what comes of sorting every year of a run, worst first.
 pub spec fn is_sorted_run(sorted: [Year], losses: [Loss]) -> Bool {
@@ -43,114 +46,51 @@ spec fn reaches_every_ceiling(year: Year, ledger: Ledger) -> Bool {
   }
 }
 
-// Looks for the `size` worst years of a finished run.
-pub fn assess(ledger: Ledger, size: Count) -> Assessment {
-  claim if result is :exact(worst) { worst.size == size }
-
-  // The answer is the one that sorting every simulated year would give.
-  claim every losses: List<Loss>, sorted: List<Year> {
-    if ledger.records(losses) and is_sorted_run(sorted, losses) and result is :exact(worst) {
-      worst.is_prefix_of(sorted)
-    }
-  }
-
-  claim if result is :in_doubt(positions) {
-    every at in positions { at < ledger.batches.size }
-  }
-
-  // A batch is passed over only if its ceiling ranks below the whole tail.
-  claim if result is :exact(worst) {
-    every batch in ledger.batches, year in worst {
-      if batch.ceiling is some(ceiling) { year.outranks(ceiling) }
-    }
-  }
-
-  // There's an answer whenever the tail was kept. Otherwise each batch that lacks a year is named.
-  claim every losses: List<Loss>, sorted: List<Year> {
-    if ledger.records(losses) and is_sorted_run(sorted, losses) {
-      match result {
-        :exact(_) => is_tail_kept(ledger, sorted, size)
-        :in_doubt(positions) => not is_tail_kept(ledger, sorted, size)
-          and every at, batch in ledger.batches {
-            if needs_replay(batch, sorted, size) { positions.has(at) }
-          }
-      }
-    }
-  }
-
-  var worst = kept_years(ledger)
-  sort_worst_first(edit worst)
-  spec known = worst
-  worst.truncate(size)
-
-  in_doubt = batches_in_doubt(ledger.batches, cutoff: worst.get(size - 1))
-  spec cutoff = known.get(size - 1)
-  prove every losses: List<Loss>, sorted: List<Year> {
-    if ledger.records(losses) and is_sorted_run(sorted, losses) {
-      is_fair_cutoff(cutoff, ledger, sorted, size)
-    }
-  } by {
-    kept_years_give_a_fair_cutoff(known, ledger, losses, sorted, size)
-  }
-
-  if worst.size < size or not in_doubt.is_empty() { return :in_doubt(in_doubt) }
-
-  // Every batch's ceiling ranks below the tail. So every discarded year does too.
-  prove every batch in ledger.batches { is_irrelevant(batch, known[size - 1]) }
-  prove every losses: List<Loss>, sorted: List<Year> {
-    if ledger.records(losses) and is_sorted_run(sorted, losses) { worst.is_prefix_of(sorted) }
-  } by {
-    prove every year in sorted { known.has(year) or known[size - 1].outranks(year) } by {
-      prove ledger.counts(year.index)
-      prove any batch in ledger.batches { batch.kept.has(year) or is_under(year, batch.ceiling) }
-    }
-
-    same_start(known, sorted, size, size)
-  }
-
-  :exact(worst)
+// Whether these years have the losses that `sorted` starts with.
+pub spec fn has_losses_of(worst: [Year], sorted: [Year]) -> Bool {
+  worst.size <= sorted.size and every rank, year in worst { year.loss == sorted[rank].loss }
 }
 
-// The top of a run's ranking, as far as the kept years give its losses. The first `ranked` of
-// `worst` are the very years. The rest tie with the highest ceiling, so they may be standing in for
-// earlier years that were discarded.
-pub data Known { worst: List<Year>, ranked: Size }
+// Whether this has the years, and then the losses, that `sorted` starts with, and goes just as far
+// as the kept years allow.
+pub spec fn Ranking.is_top_of(self, ledger: Ledger, sorted: [Year]) -> Bool {
+  @exact_size <= @worst.size
+    and @worst[..@exact_size].is_prefix_of(sorted)
+    and has_losses_of(@worst, sorted)
+    and @worst.size == known_losses(ledger)
+    and every size: Count { is_tail_kept(ledger, sorted, size) == (size <= @exact_size) }
+}
 
 // Finds all that's known of a finished run's ranking, with no replay.
-pub fn Known.new(ledger: Ledger) -> Known {
-  claim result.ranked <= result.worst.size
-
-  // It has the years, and then the losses, that sorting every simulated year would give.
+pub fn Ranking.new(ledger: Ledger) -> Ranking {
   claim every losses: List<Loss>, sorted: List<Year> {
-    if ledger.records(losses) and is_sorted_run(sorted, losses) {
-      result.worst[..result.ranked].is_prefix_of(sorted) and has_losses_of(result.worst, sorted)
-    }
+    if ledger.records(losses) and is_sorted_run(sorted, losses) { result.is_top_of(ledger, sorted) }
   }
 
-  // It goes as far as the kept years allow, and no further.
-  claim every losses: List<Loss>, sorted: List<Year>, size: Count {
-    if ledger.records(losses) and is_sorted_run(sorted, losses) {
-      is_tail_kept(ledger, sorted, size) == (size <= result.ranked)
-    }
+  // Even if a batch is untrue, a year counts as exact only if every ceiling ranks below it.
+  claim result.exact_size <= result.worst.size and result.worst.size == known_losses(ledger)
+  claim every batch in ledger.batches, year in result.worst[..result.exact_size] {
+    if batch.ceiling is some(ceiling) { year.outranks(ceiling) }
   }
-
-  claim result.worst.size == known_losses(ledger)
 
   ceiling = highest_ceiling(ledger.batches)
-  var worst = kept_years(ledger)
   least = ceiling?.loss else 0
-  proof count_same(worst, year => year.loss >= least, year => reaches_every_ceiling(year, ledger))
-  worst.retain(year => year.loss >= least)
-  sort_worst_first(edit worst)
-  ranked = worst.partition_point(year => not is_under(year, ceiling))
+  worst = worst_kept(ledger, least)
+  exact_size = worst.partition_point(year => not is_under(year, ceiling))
+
+  proof count_same(
+    ledger.batches.flat_map(batch => batch.kept),
+    year => year.loss >= least,
+    year => reaches_every_ceiling(year, ledger),
+  )
 
   prove every losses: List<Loss>, sorted: List<Year> {
     if ledger.records(losses) and is_sorted_run(sorted, losses) {
-      worst[..ranked].is_prefix_of(sorted)
+      worst[..exact_size].is_prefix_of(sorted)
         and has_losses_of(worst, sorted)
-        and sorted.get(ranked) == ceiling
-        and is_tail_kept(ledger, sorted, ranked)
-        and not is_tail_kept(ledger, sorted, ranked + 1)
+        and sorted.get(exact_size) == ceiling
+        and is_tail_kept(ledger, sorted, exact_size)
+        and not is_tail_kept(ledger, sorted, exact_size + 1)
     }
   } by {
     prove is_ranked(worst) and every year in worst { sorted.has(year) }
@@ -159,20 +99,65 @@ pub fn Known.new(ledger: Ledger) -> Known {
       prove any batch in ledger.batches { batch.kept.has(year) or is_under(year, batch.ceiling) }
     }
 
-    ceiling_comes_next(worst, ranked, ceiling, sorted)
+    ceiling_comes_next(worst, exact_size, ceiling, sorted)
     prove every rank, year in worst { rank < sorted.size and year.loss == sorted[rank].loss } by {
       ranks_no_higher(worst, sorted, rank)
     }
 
-    kept_down_to_the_ceiling(ledger, losses, sorted, ranked)
+    kept_down_to_the_ceiling(ledger, losses, sorted, exact_size)
   }
 
-  Known { worst, ranked }
+  Ranking { worst, exact_size }
 }
 
-// Whether these years have the losses that `sorted` starts with.
-pub spec fn has_losses_of(worst: [Year], sorted: [Year]) -> Bool {
-  worst.size <= sorted.size and every rank, year in worst { year.loss == sorted[rank].loss }
+// Whether every ceiling ranks below the `size` worst years, so that none of those was discarded.
+pub fn Ranking.has_years(self, size: Count) -> Bool { size <= @exact_size }
+
+// Returns the positions of the batches whose ceilings don't prove that they kept all they have of
+// the `size` worst years.
+pub fn batches_in_doubt(ledger: Ledger, size: Count) -> List<Size> {
+  claim every at in result { at < ledger.batches.size }
+
+  // Each batch that lacks one of those years is named, and none is if they were all kept.
+  claim every losses: List<Loss>, sorted: List<Year> {
+    if ledger.records(losses) and is_sorted_run(sorted, losses) and size <= ledger.years {
+      result.is_empty() == is_tail_kept(ledger, sorted, size)
+        and every at, batch in ledger.batches {
+          if needs_replay(batch, sorted, size) { result.has(at) }
+        }
+    }
+  }
+
+  known = worst_kept(ledger, least: 0)
+  cutoff: Year? = known.get(size - 1)
+  prove every losses: List<Loss>, sorted: List<Year> {
+    if ledger.records(losses) and is_sorted_run(sorted, losses) {
+      is_fair_cutoff(cutoff, ledger, sorted, size)
+    }
+  } by {
+    kept_years_give_a_fair_cutoff(known, ledger, losses, sorted, size)
+  }
+
+  var in_doubt = List<Size>()
+  for at, batch in ledger.batches {
+    invariant every i in 0..at {
+      in_doubt.has(i) == not is_irrelevant(ledger.batches[i], cutoff)
+    }
+
+    invariant every i in in_doubt { i < at }
+    invariant in_doubt.is_empty() == every i in 0..at { is_irrelevant(ledger.batches[i], cutoff) }
+
+    if not is_irrelevant(batch, cutoff) { in_doubt.push(at) }
+  }
+
+  in_doubt
+}
+
+// Whether a batch's ceiling proves that it discarded no year of the tail. `cutoff` is the last year
+// of the tail going by the kept years, or none if too few were kept.
+fn is_irrelevant(batch: Batch, cutoff: Year?) -> Bool {
+  ceiling = batch.ceiling else return true
+  cutoff is some(last) and last.outranks(ceiling)
 }
 
 spec fn is_highest_ceiling(highest: Year?, batches: [Batch]) -> Bool {
@@ -192,6 +177,27 @@ fn highest_ceiling(batches: [Batch]) -> Year? {
   }
 
   highest
+}
+
+// Returns the kept years that lost at least `least`, worst first.
+fn worst_kept(ledger: Ledger, least: Loss) -> List<Year> {
+  claim result.size
+    == ledger.batches.flat_map(batch => batch.kept).count(year => year.loss >= least)
+  claim every batch in ledger.batches, year in batch.kept {
+    if year.loss >= least { result.has(year) }
+  }
+
+  claim every year in result {
+    year.loss >= least and any batch in ledger.batches { batch.kept.has(year) }
+  }
+
+  claim every i in 0..result.size, j in i + 1..result.size { not result[j].outranks(result[i]) }
+  claim if every batch in ledger.batches { keeps_its_own(batch) } { is_ranked(result) }
+
+  var years = kept_years(ledger)
+  years.retain(year => year.loss >= least)
+  sort_worst_first(edit years)
+  years
 }
 
 // Whether a batch's kept years are its own, with none twice.
@@ -216,24 +222,4 @@ fn kept_years(ledger: Ledger) -> List<Year> {
   for batch in ledger.batches { years.extend(batch.kept) }
 
   years
-}
-
-// `cutoff` is the last year of the tail going by the kept years, or none if too few were kept.
-fn batches_in_doubt(batches: [Batch], cutoff: Year?) -> List<Size> {
-  claim every at in 0..batches.size { result.has(at) == not is_irrelevant(batches[at], cutoff) }
-  claim every at in result { at < batches.size }
-  claim result.is_empty() == every batch in batches { is_irrelevant(batch, cutoff) }
-
-  var in_doubt = List<Size>()
-  for at, batch in batches {
-    if not is_irrelevant(batch, cutoff) { in_doubt.push(at) }
-  }
-
-  in_doubt
-}
-
-// Whether a batch's ceiling proves that it discarded no year of the tail.
-fn is_irrelevant(batch: Batch, cutoff: Year?) -> Bool {
-  ceiling = batch.ceiling else return true
-  cutoff is some(last) and last.outranks(ceiling)
 }
