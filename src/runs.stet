@@ -667,29 +667,13 @@ fn Run.replay(edit self, folder: io.Folder, size: Count) -> Int {
     }
 
     spec before = @ledger
-    saved = @ledger.batches[replay.at]
-    batch = @simulate(saved.span, replay.quota)
-    prove every losses: List<Loss>, sorted: List<Year> {
-      if (old self).is_true(losses, sorted)
-          and (old self).has_true_lines()
-          and batch.origin == saved.origin {
-        batch.widens(saved)
-      }
-    } by {
-      true_replay_widens(batch, saved, losses)
-    }
-
-    @ledger.widen(replay.at, batch) catch why {
-      fail Problem.replay_refused(store.batch_name(batch), why)
-    }
-
+    @replay_batch(folder, replay.at, replay.quota)
     prove every losses: List<Loss>, sorted: List<Year> {
       if (old self).is_true(losses, sorted) { search.follows(@ledger, sorted) }
     } by {
       widening_is_followed(search, before, @ledger, replay.at, sorted)
     }
 
-    as_cleanup(() => store.save_batch(folder, batch))
     replayed.add(replay.at)
   }
 
@@ -729,21 +713,36 @@ fn Run.add_line_totals(edit self, folder: io.Folder) -> Int {
     saved = @ledger.batches[at]
     if saved.line_totals is not none { continue }
 
-    batch = @simulate(saved.span, Quota.exactly(saved.kept.size))
-    prove every losses: List<Loss> {
-      if @draws(losses) and (old @ledger).agrees_with(losses) and batch.origin == saved.origin {
-        batch.widens(saved)
-      }
-    } by {
-      true_replay_widens(batch, saved, losses)
-    }
-
-    @ledger.widen(at, batch) catch why { fail Problem.replay_refused(store.batch_name(batch), why) }
-    as_cleanup(() => store.save_batch(folder, batch))
+    @replay_batch(folder, at, Quota.exactly(saved.kept.size))
     replayed += 1
   }
 
   replayed
+}
+
+// Simulates a batch again, and commits that in its place if it agrees with what was saved.
+fn Run.replay_batch(edit self, folder: io.Folder, at: Size, quota: Quota) {
+  saved = @ledger.batches[at]
+  batch = @simulate(saved.span, quota)
+
+  // In a true run it does agree, so long as it adds line totals or years.
+  prove every losses: List<Loss> {
+    if @draws(losses)
+        and @ledger.agrees_with(losses)
+        and @can_be_redrawn()
+        and if saved.line_totals is none {
+          quota.least >= saved.kept.size
+        } else {
+          @has_true_lines() and batch.kept.size > saved.kept.size
+        } {
+      batch.widens(saved)
+    }
+  } by {
+    true_replay_widens(batch, saved, losses)
+  }
+
+  @ledger.widen(at, batch) catch why { fail Problem.replay_refused(store.batch_name(batch), why) }
+  as_cleanup(() => store.save_batch(folder, batch))
 }
 
 // Returns the batches whose ceilings don't rule them out, or that lack line totals which the
