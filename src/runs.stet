@@ -47,13 +47,11 @@ pub type Problem =
   | interrupted
   | unfinished(done: Int, years: Count)
   | not_committed(number: YearNumber)
-  | too_short(last_year: Index, first_beyond: Text)
   | too_wide(size: Count, years: Count)
   | too_wide_so_far(size: Count, years: Count)
   | too_few_kept(reach: Reach)
   | no_line_totals(name: Text)
   | refused(name: Text, why: Refusal)
-  | replay_refused(name: Text, why: Refusal)
 
 pub Problem is Shown {
   fn text(self) -> LogLine {
@@ -69,9 +67,7 @@ pub Problem is Shown {
       :too_few_kept(reach) => "too few years were kept, and --so-far replays no batch, so ask for at most --tail {reach.tail} --top {reach.top}"
       :no_line_totals(name) =>
         "{name} has no line totals, and --so-far replays no batch, so leave out --by-line"
-      :too_short(last_year, first_beyond) => "year {last_year} is committed already, so --years can't be less than that. This command will work once you remove {first_beyond} and the later batches"
       :refused(name, why) => "{name} can't be part of this run, as {why}"
-      :replay_refused(name, why) => "the replay of {name} can't be used, as {why}"
     }
   }
 }
@@ -167,13 +163,6 @@ fn Run.new(take settings: Settings, take batches: List<Batch>) -> Run {
     identical(result.settings, old settings) and is_permutation(result.ledger.batches, old batches)
   }
 
-  claim never fails Problem.too_short(_, _)
-  claim every name: Text {
-    if fails Problem.refused(name, :past_the_end) {
-      is_first_beyond(name, old batches, old settings)
-    }
-  }
-
   var ledger = Ledger.new(settings.origin, settings.years)
   for batch in take batches {
     name = store.batch_name(batch)
@@ -181,6 +170,16 @@ fn Run.new(take settings: Settings, take batches: List<Batch>) -> Run {
   }
 
   Run { settings, ledger }
+}
+
+// The run can't be made as short as was asked, since `last_year` is committed. `first_beyond` names
+// the first batch that would have to go.
+pub data TooShort { last_year: Index, first_beyond: Text }
+
+pub TooShort is Shown {
+  fn text(self) -> LogLine {
+    "year {@last_year} is committed already, so --years can't be less than that. This command will work once you remove {@first_beyond} and the later batches"
+  }
 }
 
 // Starts, resumes or extends the run in a folder. Returns it, and how many batches it simulated.
@@ -215,20 +214,20 @@ pub fn advance(path: Path, request: Request) -> (Run, Int) {
   }
 
   // The years that are said to be committed are this run's own, and so is the batch that's named.
-  claim every last_year: Index, name: Text {
-    if fails Problem.too_short(last_year, name) {
+  claim every year: Index, name: Text {
+    if fails TooShort { last_year: year, first_beyond: name } {
       any store.read(_) returned contents {
         settings.decide(contents.settings, request) returns decided
           and is_first_beyond(name, contents.batches, decided)
           and any batch in contents.batches {
-            batch.origin == decided.origin and batch.span.end == last_year
+            batch.origin == decided.origin and batch.span.end == year
           }
       }
     }
   }
 
   // That refusal saves nothing.
-  claim if fails Problem.too_short(_, _) { io.Folder.save never called }
+  claim if fails TooShort { .. } { io.Folder.save never called }
 
   // A mistyped name shouldn't leave an empty folder behind.
   if not io.exists(path) { _ = settings.decide(none, request) }
@@ -237,11 +236,7 @@ pub fn advance(path: Path, request: Request) -> (Run, Int) {
   (folder, _lock) = store.lock(path)
   Contents { settings: saved, batches } = take store.read(folder)
   decided = settings.decide(saved, request)
-  last_year = batches.last_where(batch => batch.origin == decided.origin)?.span.end
-  var run = Run.new(decided, batches) catch Problem.refused(name, :past_the_end) {
-    fail Problem.too_short(last_year else panic("that batch is one of the run's own"), name)
-  }
-
+  var run = Run.resume(decided, batches)
   if saved != run.settings { store.save_settings(folder, run.settings) }
 
   var simulated = 0
@@ -266,6 +261,33 @@ pub fn advance(path: Path, request: Request) -> (Run, Int) {
   (run, simulated)
 }
 
+// Takes up the saved batches under new settings, or refuses if those make the run too short for
+// them.
+fn Run.resume(take settings: Settings, take batches: List<Batch>) -> Run {
+  claim if succeeds {
+    identical(result.settings, old settings) and is_permutation(result.ledger.batches, old batches)
+  }
+
+  claim every year: Index, name: Text {
+    if fails TooShort { last_year: year, first_beyond: name } {
+      is_first_beyond(name, old batches, old settings) and any batch in old batches {
+        batch.origin == (old settings).origin and batch.span.end == year
+      }
+    }
+  }
+
+  origin = settings.origin
+  at = batches.find_where(batch => batch.origin == origin and batch.span.end > settings.years)
+    else return Run.new(settings, batches)
+
+  // A bad batch before that one is refused first, since removing the later ones wouldn't be enough.
+  beyond = batches.split_off(at)
+  _ = Run.new(settings, batches)
+
+  last = beyond[1..].last_where(batch => batch.origin == origin) else beyond[0]
+  fail TooShort { last_year: last.span.end, first_beyond: store.batch_name(beyond[0]) }
+}
+
 // Simulates and commits the years of a gap. Returns how many batches that took.
 fn Run.fill(edit self, folder: io.Folder, gap: Span) -> Int {
   // No committed year is simulated again, and no batch that's simulated is refused.
@@ -274,7 +296,6 @@ fn Run.fill(edit self, folder: io.Folder, gap: Span) -> Int {
   claim before Run.simulate(run, span, _) { run.ledger.has_room_for(span) }
   claim before Run.simulate(_, span, _) { gap.start <= span.start and span.end <= gap.end }
   claim Ledger.add never failed
-  claim never fails Problem.too_short(_, _)
 
   // A new batch keeps as many years as the settings say, or all that it has.
   claim before store.save_batch(_, batch) {
@@ -613,6 +634,13 @@ fn Run.check_sampler(self) {
   }
 }
 
+// A replay didn't agree with the batch that was saved.
+pub data ReplayRefused { name: Text, why: Refusal }
+
+pub ReplayRefused is Shown {
+  fn text(self) -> LogLine { "the replay of {@name} can't be used, as {@why}" }
+}
+
 // Replays and commits batches until the `size` worst years are kept. Returns how many it replayed.
 fn Run.replay(edit self, folder: io.Folder, size: Count) -> Int {
   require size <= @ledger.years
@@ -646,7 +674,7 @@ fn Run.replay(edit self, folder: io.Folder, size: Count) -> Int {
   // The build that made a run never refuses a replay of it.
   claim every losses: List<Loss>, sorted: List<Year> {
     if (old self).is_true(losses, sorted) and (old self).has_true_lines() and @can_be_redrawn() {
-      never fails Problem.replay_refused(_, _)
+      never fails ReplayRefused { .. }
     }
   }
 
@@ -704,7 +732,7 @@ fn Run.add_line_totals(edit self, folder: io.Folder) -> Int {
   // The build that made a run never refuses these replays either.
   claim every losses: List<Loss> {
     if @draws(losses) and (old @ledger).agrees_with(losses) and @can_be_redrawn() {
-      never fails Problem.replay_refused(_, _)
+      never fails ReplayRefused { .. }
     }
   }
 
@@ -741,7 +769,7 @@ fn Run.replay_batch(edit self, folder: io.Folder, at: Size, quota: Quota) {
     true_replay_widens(batch, saved, losses)
   }
 
-  @ledger.widen(at, batch) catch why { fail Problem.replay_refused(store.batch_name(batch), why) }
+  @ledger.widen(at, batch) catch why { fail ReplayRefused { name: store.batch_name(batch), why } }
   as_cleanup(() => store.save_batch(folder, batch))
 }
 
@@ -809,8 +837,6 @@ fn Run.simulate(self, span: Span, quota: Quota) -> Batch {
   }
 
   claim if succeeds { is_drawn_from(result, @settings.model) }
-  claim never fails Problem.replay_refused(_, _)
-  claim never fails Problem.too_short(_, _)
 
   // A signal stops the work here. The batch before was saved as cleanup, so it isn't lost.
   if not tasks.yield_now() { fail Problem.interrupted }

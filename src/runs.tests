@@ -23,7 +23,7 @@ test "a replay that disagrees with its saved batch stops the report, and isn't s
   batch = small_run().ledger.batches[0]
   altered = Batch { ..batch, total: batch.total + 1 }
   store.save_batch(folder(), altered)
-  expect report("r", whole_run) fails Problem.replay_refused(_, :not_repeated)
+  expect report("r", whole_run) fails ReplayRefused { why: :not_repeated, .. }
   expect store.read(folder()).batches == [altered]
 }
 
@@ -37,7 +37,7 @@ test "a batch is saved with its line totals, and a replay has to give the same o
   expect store.read(folder()).batches[0].line_totals == totals
 
   store.save_batch(folder(), Batch { ..run.ledger.batches[0], line_totals: totals.reversed() })
-  expect report("r", whole_run) fails Problem.replay_refused(_, :not_repeated)
+  expect report("r", whole_run) fails ReplayRefused { why: :not_repeated, .. }
 }
 
 test "a build that draws differently can report what was kept, but can't replay" {
@@ -46,7 +46,7 @@ test "a build that draws differently can report what was kept, but can't replay"
   store.save_settings(folder(), Settings { ..run.settings, origin })
   store.save_batch(folder(), Batch { ..run.ledger.batches[0], origin })
   expect report("r", Question { top: 2, tails: [] }).figures.ranked == run.ledger.batches[0].kept
-  expect report("r", whole_run) fails Problem.replay_refused(_, :other_version)
+  expect report("r", whole_run) fails ReplayRefused { why: :other_version, .. }
   expect report("r", by_line(top: 1, tail: 1)) fails Conflict.other_sampler
   expect open(folder()).open_year(1, 10) fails Conflict.other_sampler
   expect report_so_far("r", Question { top: 2, tails: [] }) succeeds
@@ -77,7 +77,7 @@ test "a replay for the line totals has to agree with its saved batch too" {
   batch = small_run().ledger.batches[0]
   altered = Batch { ..batch, total: batch.total + 1, line_totals: none }
   store.save_batch(folder(), altered)
-  expect report("r", by_line(top: 1, tail: 1)) fails Problem.replay_refused(_, :not_repeated)
+  expect report("r", by_line(top: 1, tail: 1)) fails ReplayRefused { why: :not_repeated, .. }
   expect store.read(folder()).batches == [altered]
 }
 
