@@ -25,7 +25,7 @@ pub fn status(run: Run) -> Text {
 
 pub fn report(question: Question, report: Report) -> Text {
   // The figures of an early look are always marked.
-  claim if report.so_far_of is not none { result.contains(" so far") }
+  claim if report.run.so_far_of is not none { result.contains(" so far") }
 
   figures = report.figures
   var tails: List<List<Text>> = [["Tail", "Years", "Threshold", "Average", "Sum"]]
@@ -48,7 +48,7 @@ pub fn report(question: Question, report: Report) -> Text {
     ])
   }
 
-  years = years_covered(report)
+  years = years_covered(report.run)
   text = heading(report.run)
     + "{years}, with a mean loss of {report.run.settings.model.currency} {figures.mean.with_commas()}\n"
     + "\n{columns(tails)}\n{columns(ranked)}"
@@ -57,11 +57,11 @@ pub fn report(question: Question, report: Report) -> Text {
   "{text}\n{lines_table(question, report.run.settings.model.lines, by_line)}"
 }
 
-fn years_covered(report: Report) -> Text {
-  claim if report.so_far_of is not none { result.ends_with(" so far") }
+fn years_covered(run: Run) -> Text {
+  claim if run.so_far_of is not none { result.ends_with(" so far") }
 
-  years = report.run.ledger.years
-  full_years = report.so_far_of else return years.with_noun("year", "years")
+  years = run.ledger.years
+  full_years = run.so_far_of else return years.with_noun("year", "years")
   "{years.with_commas()} of {full_years.with_noun("year", "years")} so far"
 }
 

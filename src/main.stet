@@ -229,7 +229,7 @@ fn perform(command: Command) {
   // Figures that aren't marked "so far" are those of all the years that the folder's run is to
   // have.
   claim before display.report(_, answer) {
-    answer.so_far_of is not none or any runs.open(_) returned saved {
+    answer.run.so_far_of is not none or any runs.open(_) returned saved {
       answer.run.ledger.is_finished() and answer.run.ledger.years == saved.settings.years
     }
   }

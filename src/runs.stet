@@ -15,7 +15,12 @@ import ./tail { Ranking, is_sorted_run, is_tail_kept, needs_replay }
 import ./widths { Width }
 import ./years { Count, Index, Loss, Span, Year, YearNumber, is_distinct }
 
-pub type Run { pub readonly settings: Settings, pub readonly ledger: Ledger }
+// For an early look, a run is cut short to the years so far, and `so_far_of` is its full length.
+pub type Run {
+  pub readonly settings: Settings,
+  pub readonly ledger: Ledger,
+  pub readonly so_far_of: Count? = none,
+}
   claim @ledger.origin == @settings.origin and @ledger.years == @settings.years
 
 // What the user asks of a run: its `top` worst years, a tail of each width, and perhaps what each
@@ -33,14 +38,7 @@ spec fn Question.needs_lines_of(self, batch: Batch) -> Bool {
   @by_line and batch.line_totals is none
 }
 
-// In an early look, `run` is cut short to the years so far, and `so_far_of` is its full length.
-pub data Report {
-  run: Run,
-  so_far_of: Count?,
-  figures: Figures,
-  breakdown: Breakdown?,
-  batches_replayed: Int,
-}
+pub data Report { run: Run, figures: Figures, breakdown: Breakdown?, batches_replayed: Int }
 
 pub type Problem =
   | no_run
@@ -50,6 +48,7 @@ pub type Problem =
   | too_wide(size: Count, years: Count)
   | too_wide_so_far(size: Count, years: Count)
   | too_few_kept(reach: Reach)
+  | worst_not_kept
   | no_line_totals(name: Text)
   | refused(name: Text, why: Refusal)
 
@@ -63,7 +62,7 @@ pub Problem is Shown {
       :too_wide(size, years) => "a tail of {size} years is longer than the run, which has {years}"
       :too_wide_so_far(size, years) =>
         "a tail of {size} years is longer than the run so far, which has {years}"
-      :too_few_kept(reach) if reach.top == 0 => "the worst year so far wasn't kept, and --so-far replays no batch, so an early look needs a run with a larger --keep"
+      :worst_not_kept => "the worst year so far wasn't kept, and --so-far replays no batch, so an early look needs a run with a larger --keep"
       :too_few_kept(reach) => "too few years were kept, and --so-far replays no batch, so ask for at most --tail {reach.tail} --top {reach.top}"
       :no_line_totals(name) =>
         "{name} has no line totals, and --so-far replays no batch, so leave out --by-line"
@@ -93,11 +92,13 @@ spec fn Run.is_true(self, losses: [Loss], sorted: [Year]) -> Bool {
 
 spec fn Run.has_true_lines(self) -> Bool { all_have_true_lines(@ledger, @settings.model) }
 
-// Whether this is `whole`, cut short at its first year that isn't committed.
+// Whether this is `whole`, cut short at its first year that isn't committed, and marked with its
+// length.
 spec fn Run.is_start_of(self, whole: Run) -> Bool {
   identical(@settings, Settings { ..whole.settings, years: @settings.years })
     and (every index in 0..@settings.years { whole.ledger.counts(index) })
     and not whole.ledger.counts(@settings.years)
+    and @so_far_of == whole.settings.years
 }
 
 // Whether every batch that was read from the disk is true of this model. It's all that the claims
@@ -123,6 +124,7 @@ spec fn is_locked_at(folder: io.Folder, path: Path) -> Bool {
 
 // Reads a run as it stands, even while another process works on it.
 pub fn open(folder: io.Folder) -> Run {
+  claim if succeeds { result.so_far_of is none }
   claim if succeeds {
     any store.read(from) returned contents {
       from == folder and contents.settings is some(saved) and identical(saved, result.settings)
@@ -390,7 +392,9 @@ pub fn report(path: Path, question: Question) -> Report {
   }
 
   // A report that isn't marked "so far" has every year of that run.
-  claim if succeeds { result.so_far_of is none and result.run.ledger.is_finished() }
+  claim if succeeds {
+    result.run.so_far_of is none and result.run.ledger.is_finished()
+  }
 
   // The replays go as deep as the question, and no deeper.
   claim before Run.replay(run, _, size) {
@@ -448,7 +452,7 @@ pub fn report(path: Path, question: Question) -> Report {
     }
   }
 
-  Report { run, so_far_of: none, figures: exact, breakdown: by_line, batches_replayed }
+  Report { run, figures: exact, breakdown: by_line, batches_replayed }
 }
 
 // Answers a question about the years so far, even while another process works on the run. It goes
@@ -463,9 +467,7 @@ pub fn report_so_far(path: Path, question: Question) -> Report {
   // It covers the years so far of the run in this folder, and is marked with that run's length.
   claim if succeeds {
     any open(folder) returned saved {
-      io.Folder.open_to_read(path) returned folder
-        and result.run.is_start_of(saved)
-        and result.so_far_of == saved.settings.years
+      io.Folder.open_to_read(path) returned folder and result.run.is_start_of(saved)
     }
   }
 
@@ -509,6 +511,19 @@ pub fn report_so_far(path: Path, question: Question) -> Report {
         if run.is_true(losses, sorted) {
           not run.query(question).is_settled(run.ledger, sorted, question.by_line)
             and reach.is_limit_of(run.ledger, sorted, question.by_line)
+            and is_tail_kept(run.ledger, sorted, 1)
+        }
+      }
+    }
+  }
+
+  // It names --keep only if the worst year was discarded, so that they settle no question at all.
+  claim every losses: List<Loss>, sorted: List<Year> {
+    if fails Problem.worst_not_kept {
+      any Run.so_far(_) returned run {
+        if run.is_true(losses, sorted) {
+          not is_tail_kept(run.ledger, sorted, 1)
+            and every query: Query { not query.is_settled(run.ledger, sorted, question.by_line) }
         }
       }
     }
@@ -521,13 +536,8 @@ pub fn report_so_far(path: Path, question: Question) -> Report {
     }
   }
 
-  saved = open(io.Folder.open_to_read(path))
-  full_years = saved.settings.years
-  run = saved.so_far()
-  query = run.query(question) catch Problem.too_wide(size, years) {
-    fail Problem.too_wide_so_far(size, years)
-  }
-
+  run = open(io.Folder.open_to_read(path)).so_far()
+  query = run.query(question)
   if question.by_line {
     run.check_sampler()
     if run.ledger.batches.first_where(batch => batch.line_totals is none) is some(batch) {
@@ -536,6 +546,7 @@ pub fn report_so_far(path: Path, question: Question) -> Report {
   }
 
   ranking = Ranking.new(run.ledger)
+  if ranking.exact_size == 0 { fail Problem.worst_not_kept }
   reach = Reach.new(ranking, question.by_line)
   if not reach.covers(query) { fail Problem.too_few_kept(reach) }
 
@@ -563,7 +574,7 @@ pub fn report_so_far(path: Path, question: Question) -> Report {
     }
   }
 
-  Report { run, so_far_of: full_years, figures: exact, breakdown: by_line, batches_replayed: 0 }
+  Report { run, figures: exact, breakdown: by_line, batches_replayed: 0 }
 }
 
 // Cuts the run short, in memory, at its first year that isn't committed.
@@ -575,9 +586,9 @@ fn Run.so_far(take self) -> Run {
       and every batch in result.ledger.batches { (old @ledger.batches).has(batch) }
   }
 
-  Run { settings: whole, ledger: all } = take self
+  Run { settings: whole, ledger: all, .. } = take self
   ledger = all.so_far() else fail Problem.not_committed(1)
-  Run { settings: Settings { ..whole, years: ledger.years }, ledger }
+  Run { settings: Settings { ..whole, years: ledger.years }, ledger, so_far_of: whole.years }
 }
 
 // Draws a committed year again, with its `top` largest claims. The run needn't be finished.
@@ -644,7 +655,7 @@ pub ReplayRefused is Shown {
 // Replays and commits batches until the `size` worst years are kept. Returns how many it replayed.
 fn Run.replay(edit self, folder: io.Folder, size: Count) -> Int {
   require size <= @ledger.years
-  claim identical(@settings, old @settings)
+  claim identical(@settings, old @settings) and @so_far_of == old @so_far_of
   claim if succeeds and (old @ledger).is_finished() { @ledger.is_finished() }
 
   // The replays are enough, and leave the ledger true.
@@ -710,7 +721,7 @@ fn Run.replay(edit self, folder: io.Folder, size: Count) -> Int {
 
 // Replays and commits the batches that were saved without line totals. Returns how many there were.
 fn Run.add_line_totals(edit self, folder: io.Folder) -> Int {
-  claim identical(@settings, old @settings)
+  claim identical(@settings, old @settings) and @so_far_of == old @so_far_of
 
   // Every batch then has its line totals, and nothing else about it has changed.
   claim if succeeds {
@@ -821,8 +832,13 @@ fn Run.query(self, question: Question) -> Query {
     tail_sizes: question.tails.map(width => width.size(years)),
   }
 
-  if query.depth() > years { fail Problem.too_wide(query.depth(), years) }
-  query
+  size = query.depth()
+  if size <= years { return query }
+  fail if @so_far_of is none {
+    Problem.too_wide(size, years)
+  } else {
+    Problem.too_wide_so_far(size, years)
+  }
 }
 
 // The batch is marked with the version that this build gives the model, and not with the saved one,
