@@ -344,42 +344,87 @@ fn Run.fill(edit self, folder: io.Folder, gap: Span) -> Int {
   simulated
 }
 
+// Whether the figures are those that drawing and sorting every year would give, and so are any
+// lines' figures, which add up to those.
+spec fn Report.is_exact(self, query: Query, losses: [Loss], sorted: [Year]) -> Bool {
+  opaque
+
+  are_exact(@figures, query, losses, sorted)
+    and if @breakdown is some(lines) {
+      lines.is_exact(query, @run.settings.model, @run.settings.origin.seed, sorted)
+        and lines.adds_up_to(@figures)
+    }
+}
+
+// Whether this has just what was asked for, and is exact if the run's files are true. A build that
+// draws other years gives no lines.
+spec fn Report.answers(self, question: Question) -> Bool {
+  (@breakdown is not none) == question.by_line
+    and (if question.by_line { @run.can_be_redrawn() })
+    and every losses: List<Loss>, sorted: List<Year> {
+      if @run.draws(losses)
+          and is_sorted_run(sorted, losses)
+          and files_are_drawn_from(@run.settings.model) {
+        any query: Query {
+          question.is_put_as(query, @run.settings.years) and @is_exact(query, losses, sorted)
+        }
+      }
+    }
+}
+
+// Works out a report, from a ranking that goes far enough for it.
+fn Report.new(
+  take run: Run,
+  ranking: Ranking,
+  query: Query,
+  by_line: Bool,
+  batches_replayed: Int,
+) -> Report {
+  proved require if by_line {
+    query.depth() <= ranking.exact_size
+      and every batch in run.ledger.batches { batch.line_totals is not none }
+  }
+
+  claim if succeeds {
+    identical(result.run, old run) and (result.breakdown is not none) == by_line
+  }
+
+  claim every losses: List<Loss>, sorted: List<Year> {
+    if succeeds
+        and result.run.is_true(losses, sorted)
+        and result.run.has_true_lines()
+        and ranking.is_top_of(result.run.ledger, sorted) {
+      result.is_exact(query, losses, sorted)
+    }
+  }
+
+  whole = Figures.new(run.ledger, ranking, query)
+  if not by_line {
+    return Report { run, figures: whole, breakdown: none, batches_replayed }
+  }
+
+  lines = Breakdown.new(run.ledger, run.settings.model, ranking, query)
+  prove every losses: List<Loss>, sorted: List<Year> {
+    if run.is_true(losses, sorted)
+        and run.has_true_lines()
+        and ranking.is_top_of(run.ledger, sorted) {
+      lines.adds_up_to(whole)
+    }
+  } by {
+    breakdown.exact_lines_add_up(
+      lines, whole, query, run.settings.model, run.settings.origin.seed, losses, sorted,
+    )
+  }
+
+  Report { run, figures: whole, breakdown: lines, batches_replayed }
+}
+
 // Answers a question about a finished run. Each replay that this takes is committed as it's made,
 // so it isn't needed again, even after a kill.
 pub fn report(path: Path, question: Question) -> Report {
-  // The figures are the ones asked for, and are those that drawing and sorting every year would
-  // give.
-  claim every losses: List<Loss>, sorted: List<Year> {
-    if succeeds
-        and result.run.draws(losses)
-        and is_sorted_run(sorted, losses)
-        and files_are_drawn_from(result.run.settings.model) {
-      any query: Query {
-        question.is_put_as(query, result.run.settings.years)
-          and are_exact(result.figures, query, losses, sorted)
-      }
-    }
-  }
+  claim if succeeds { result.answers(question) }
 
-  // So are the lines' figures, and they add up to those.
-  claim if succeeds { (result.breakdown is not none) == question.by_line }
-  claim every losses: List<Loss>, sorted: List<Year> {
-    if succeeds
-        and result.breakdown is some(lines)
-        and result.run.draws(losses)
-        and is_sorted_run(sorted, losses)
-        and files_are_drawn_from(result.run.settings.model) {
-      lines.adds_up_to(result.figures) and any query: Query {
-        question.is_put_as(query, result.run.settings.years)
-          and lines.is_exact(
-            query, result.run.settings.model, result.run.settings.origin.seed, sorted,
-          )
-      }
-    }
-  }
-
-  // A build that draws other years gives no lines, and a plain report does no work for them.
-  claim if succeeds and question.by_line { result.run.can_be_redrawn() }
+  // A plain report does no work for the lines.
   claim if not question.by_line {
     Run.add_line_totals never called and Breakdown.new never called
   }
@@ -425,39 +470,24 @@ pub fn report(path: Path, question: Question) -> Report {
   var batches_replayed = run.replay(folder, query.depth())
   if question.by_line { batches_replayed += run.add_line_totals(folder) }
 
+  // The replays have left a true run true.
+  prove if files_are_drawn_from(run.settings.model) {
+    run.has_true_lines() and every losses: List<Loss>, sorted: List<Year> {
+      if run.draws(losses) and is_sorted_run(sorted, losses) { run.ledger.records(losses) }
+    }
+  }
+
   ranking = Ranking.new(run.ledger)
   if not ranking.has_years(query.depth()) { panic("the search left a batch in doubt") }
 
-  exact = Figures.new(run.ledger, ranking, query)
-  by_line = if question.by_line {
-    Breakdown.new(run.ledger, run.settings.model, ranking, query)
-  } else {
-    none
-  }
-
-  prove every losses: List<Loss>, sorted: List<Year> {
-    if by_line is some(lines)
-        and run.draws(losses)
-        and is_sorted_run(sorted, losses)
-        and files_are_drawn_from(run.settings.model) {
-      lines.is_exact(query, run.settings.model, run.settings.origin.seed, sorted)
-        and lines.adds_up_to(exact)
-    }
-  } by {
-    prove run.ledger.records(losses) and run.has_true_lines()
-    if by_line is some(lines) {
-      breakdown.exact_lines_add_up(
-        lines, exact, query, run.settings.model, run.settings.origin.seed, losses, sorted,
-      )
-    }
-  }
-
-  Report { run, figures: exact, breakdown: by_line, batches_replayed }
+  Report.new(run, ranking, query, question.by_line, batches_replayed)
 }
 
 // Answers a question about the years so far, even while another process works on the run. It goes
 // by what the batches kept, and fails if exact figures would take a replay.
 pub fn report_so_far(path: Path, question: Question) -> Report {
+  claim if succeeds { result.answers(question) }
+
   // It takes no lock, writes nothing, never sleeps and replays no batch.
   claim never uses files except [files.read]
   claim never uses Timer
@@ -468,38 +498,6 @@ pub fn report_so_far(path: Path, question: Question) -> Report {
   claim if succeeds {
     any open(folder) returned saved {
       io.Folder.open_to_read(path) returned folder and result.run.is_start_of(saved)
-    }
-  }
-
-  // The figures are the ones asked for, and are those that drawing and sorting all of those years
-  // would give.
-  claim every losses: List<Loss>, sorted: List<Year> {
-    if succeeds
-        and result.run.draws(losses)
-        and is_sorted_run(sorted, losses)
-        and files_are_drawn_from(result.run.settings.model) {
-      any query: Query {
-        question.is_put_as(query, result.run.settings.years)
-          and are_exact(result.figures, query, losses, sorted)
-      }
-    }
-  }
-
-  // So are the lines' figures, and they add up to those.
-  claim if succeeds { (result.breakdown is not none) == question.by_line }
-  claim if succeeds and question.by_line { result.run.can_be_redrawn() }
-  claim every losses: List<Loss>, sorted: List<Year> {
-    if succeeds
-        and result.breakdown is some(lines)
-        and result.run.draws(losses)
-        and is_sorted_run(sorted, losses)
-        and files_are_drawn_from(result.run.settings.model) {
-      lines.adds_up_to(result.figures) and any query: Query {
-        question.is_put_as(query, result.run.settings.years)
-          and lines.is_exact(
-            query, result.run.settings.model, result.run.settings.origin.seed, sorted,
-          )
-      }
     }
   }
 
@@ -550,31 +548,7 @@ pub fn report_so_far(path: Path, question: Question) -> Report {
   reach = Reach.new(ranking, question.by_line)
   if not reach.covers(query) { fail Problem.too_few_kept(reach) }
 
-  exact = Figures.new(run.ledger, ranking, query)
-  by_line = if question.by_line {
-    Breakdown.new(run.ledger, run.settings.model, ranking, query)
-  } else {
-    none
-  }
-
-  prove every losses: List<Loss>, sorted: List<Year> {
-    if by_line is some(lines)
-        and run.draws(losses)
-        and is_sorted_run(sorted, losses)
-        and files_are_drawn_from(run.settings.model) {
-      lines.is_exact(query, run.settings.model, run.settings.origin.seed, sorted)
-        and lines.adds_up_to(exact)
-    }
-  } by {
-    prove run.ledger.records(losses) and run.has_true_lines()
-    if by_line is some(lines) {
-      breakdown.exact_lines_add_up(
-        lines, exact, query, run.settings.model, run.settings.origin.seed, losses, sorted,
-      )
-    }
-  }
-
-  Report { run, figures: exact, breakdown: by_line, batches_replayed: 0 }
+  Report.new(run, ranking, query, question.by_line, batches_replayed: 0)
 }
 
 // Cuts the run short, in memory, at its first year that isn't committed.
