@@ -2,7 +2,9 @@
 import unicode
 import ./breakdown { Breakdown }
 import ./model { Line }
-import ./runs { Question, Report, Run }
+import ./questions { Question }
+import ./reports { Report }
+import ./runs { Run }
 import ./sampler { Opened }
 import ./years { Loss, year_number }
 

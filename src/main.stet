@@ -6,7 +6,10 @@ import system
 import ./display
 import ./ledger { Ledger }
 import ./model { Model }
-import ./runs { Question }
+import ./one_year
+import ./questions { Question }
+import ./reports
+import ./runs
 import ./sampler
 import ./settings { Request }
 import ./store { BatchYears }
@@ -177,23 +180,23 @@ fn ReportOptions.question(self) -> Question {
 }
 
 fn report(folder: Path, question: Question) -> Text {
-  answer = runs.report(folder, question)
+  answer = reports.report(folder, question)
   Log.line("replayed {answer.batches_replayed} of {answer.run.ledger.batches.size} batches")
   display.report(question, answer)
 }
 
 fn report_so_far(folder: Path, question: Question) -> Text {
-  display.report(question, runs.report_so_far(folder, question))
+  display.report(question, reports.report_so_far(folder, question))
 }
 
 fn plan(folder: Path, question: Question) -> Text {
   saved = runs.open(io.Folder.open_to_read(folder))
-  display.plan(saved, saved.plan(question))
+  display.plan(saved, questions.plan(saved, question))
 }
 
 fn year(folder: Path, number: YearNumber, top: Count) -> Text {
   saved = runs.open(io.Folder.open_to_read(folder))
-  display.year(saved, saved.open_year(number, top))
+  display.year(saved, one_year.open(saved, number, top))
 }
 
 fn perform(command: Command) {
@@ -202,11 +205,11 @@ fn perform(command: Command) {
     command is :report(folder, options)
       and shown == options.question()
       and if options.so_far {
-        any runs.report_so_far(from, asked) returned given {
+        any reports.report_so_far(from, asked) returned given {
           from == folder.path() and asked == shown and identical(given, answer)
         }
       } else {
-        any runs.report(from, asked) returned given {
+        any reports.report(from, asked) returned given {
           from == folder.path() and asked == shown and identical(given, answer)
         }
       }
@@ -214,14 +217,14 @@ fn perform(command: Command) {
 
   // So is a plan.
   claim before display.plan(shown, listed) {
-    command is :plan(_, options) and any runs.Run.plan(of, asked) returned given {
+    command is :plan(_, options) and any questions.plan(of, asked) returned given {
       identical(of, shown) and asked == options.question() and given == listed
     }
   }
 
   // And so is a year.
   claim before display.year(shown, opened) {
-    command is :year(_, number, options) and any runs.Run.open_year(of, asked, top) returned given {
+    command is :year(_, number, options) and any one_year.open(of, asked, top) returned given {
       identical(of, shown) and asked == number and top == options.top and identical(given, opened)
     }
   }

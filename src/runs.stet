@@ -2,18 +2,16 @@
 import io
 import tasks
 import ./batches { Batch, Origin, describes, summarize, true_replay_widens }
-import ./breakdown { Breakdown, all_have_true_lines, has_true_lines }
-import ./figures { Figures, Query, Reach, are_exact }
+import ./breakdown { all_have_true_lines, has_true_lines }
 import ./ledger { Ledger, Refusal }
 import ./model { Model }
 import ./quotas { Quota }
 import ./replays { Search, widening_is_followed }
-import ./sampler { Drawn, Opened, draws }
+import ./sampler { Drawn, draws }
 import ./settings { Conflict, Request }
 import ./store { Contents, Settings }
-import ./tail { Ranking, is_sorted_run, is_tail_kept, needs_replay }
-import ./widths { Width }
-import ./years { Count, Index, Loss, Span, Year, YearNumber, is_distinct }
+import ./tail { is_sorted_run, is_tail_kept, needs_replay }
+import ./years { Count, Index, Loss, Span, Year, YearNumber }
 
 // For an early look, a run is cut short to the years so far, and `so_far_of` is its full length.
 pub type Run {
@@ -23,33 +21,10 @@ pub type Run {
 }
   claim @ledger.origin == @settings.origin and @ledger.years == @settings.years
 
-// What the user asks of a run: its `top` worst years, a tail of each width, and perhaps what each
-// line adds to those.
-pub data Question { top: Count, tails: List<Width>, by_line: Bool = false }
-
-// Whether `query` is this question, put to a run of this many years.
-spec fn Question.is_put_as(self, query: Query, years: Count) -> Bool {
-  query.top == min(@top, years)
-    and query.tail_sizes.size == @tails.size
-    and every i, width in @tails { query.tail_sizes[i] == width.size(years) }
-}
-
-spec fn Question.needs_lines_of(self, batch: Batch) -> Bool {
-  @by_line and batch.line_totals is none
-}
-
-pub data Report { run: Run, figures: Figures, breakdown: Breakdown?, batches_replayed: Int }
-
 pub type Problem =
   | no_run
   | interrupted
-  | unfinished(done: Int, years: Count)
   | not_committed(number: YearNumber)
-  | too_wide(size: Count, years: Count)
-  | too_wide_so_far(size: Count, years: Count)
-  | too_few_kept(reach: Reach)
-  | worst_not_kept
-  | no_line_totals(name: Text)
   | refused(name: Text, why: Refusal)
 
 pub Problem is Shown {
@@ -57,15 +32,7 @@ pub Problem is Shown {
     match self {
       :no_run => "there's no run in this folder"
       :interrupted => "stopped between batches, and the same command will carry on"
-      :unfinished(done, years) => "only {done} of {years} years are committed, so finish with `run`"
       :not_committed(number) => "year {number} isn't committed"
-      :too_wide(size, years) => "a tail of {size} years is longer than the run, which has {years}"
-      :too_wide_so_far(size, years) =>
-        "a tail of {size} years is longer than the run so far, which has {years}"
-      :worst_not_kept => "the worst year so far wasn't kept, and --so-far replays no batch, so an early look needs a run with a larger --keep"
-      :too_few_kept(reach) => "too few years were kept, and --so-far replays no batch, so ask for at most --tail {reach.tail} --top {reach.top}"
-      :no_line_totals(name) =>
-        "{name} has no line totals, and --so-far replays no batch, so leave out --by-line"
       :refused(name, why) => "{name} can't be part of this run, as {why}"
     }
   }
@@ -81,20 +48,20 @@ pub spec fn is_drawn_from(batch: Batch, model: Model) -> Bool {
 }
 
 // Whether `losses` has the loss that the run's model and seed give each of its years.
-spec fn Run.draws(self, losses: [Loss]) -> Bool {
+pub spec fn Run.draws(self, losses: [Loss]) -> Bool {
   losses.size == @settings.years and draws(@settings.model, @settings.origin.seed, losses)
 }
 
 // Whether the run is finished and true to its model, and `sorted` is all of its years in order.
-spec fn Run.is_true(self, losses: [Loss], sorted: [Year]) -> Bool {
+pub spec fn Run.is_true(self, losses: [Loss], sorted: [Year]) -> Bool {
   @draws(losses) and @ledger.records(losses) and is_sorted_run(sorted, losses)
 }
 
-spec fn Run.has_true_lines(self) -> Bool { all_have_true_lines(@ledger, @settings.model) }
+pub spec fn Run.has_true_lines(self) -> Bool { all_have_true_lines(@ledger, @settings.model) }
 
 // Whether this is `whole`, cut short at its first year that isn't committed, and marked with its
 // length.
-spec fn Run.is_start_of(self, whole: Run) -> Bool {
+pub spec fn Run.is_start_of(self, whole: Run) -> Bool {
   identical(@settings, Settings { ..whole.settings, years: @settings.years })
     and (every index in 0..@settings.years { whole.ledger.counts(index) })
     and not whole.ledger.counts(@settings.years)
@@ -103,7 +70,7 @@ spec fn Run.is_start_of(self, whole: Run) -> Bool {
 
 // Whether every batch that was read from the disk is true of this model. It's all that the claims
 // below take on trust, and main.stet proves that every batch is true when it's saved.
-spec fn files_are_drawn_from(model: Model) -> Bool {
+pub spec fn files_are_drawn_from(model: Model) -> Bool {
   every store.read(_) returned contents {
     every batch in contents.batches { is_drawn_from(batch, model) }
   }
@@ -114,11 +81,11 @@ spec fn is_all_committed(folder: io.Folder) -> Bool {
   after Run.simulate(_, _, _) returned batch { store.save_batch(folder, batch) returned _ }
 }
 
-spec fn Run.can_be_redrawn(self) -> Bool {
+pub spec fn Run.can_be_redrawn(self) -> Bool {
   @settings.origin.model_version == sampler.model_version(@settings.model)
 }
 
-spec fn is_locked_at(folder: io.Folder, path: Path) -> Bool {
+pub spec fn is_locked_at(folder: io.Folder, path: Path) -> Bool {
   any store.lock(named) returned locked { named == path and locked.0 == folder }
 }
 
@@ -344,215 +311,8 @@ fn Run.fill(edit self, folder: io.Folder, gap: Span) -> Int {
   simulated
 }
 
-// Whether the figures are those that drawing and sorting every year would give, and so are any
-// lines' figures, which add up to those.
-spec fn Report.is_exact(self, query: Query, losses: [Loss], sorted: [Year]) -> Bool {
-  opaque
-
-  are_exact(@figures, query, losses, sorted)
-    and if @breakdown is some(lines) {
-      lines.is_exact(query, @run.settings.model, @run.settings.origin.seed, sorted)
-        and lines.adds_up_to(@figures)
-    }
-}
-
-// Whether this has just what was asked for, and is exact if the run's files are true. A build that
-// draws other years gives no lines.
-spec fn Report.answers(self, question: Question) -> Bool {
-  (@breakdown is not none) == question.by_line
-    and (if question.by_line { @run.can_be_redrawn() })
-    and every losses: List<Loss>, sorted: List<Year> {
-      if @run.draws(losses)
-          and is_sorted_run(sorted, losses)
-          and files_are_drawn_from(@run.settings.model) {
-        any query: Query {
-          question.is_put_as(query, @run.settings.years) and @is_exact(query, losses, sorted)
-        }
-      }
-    }
-}
-
-// Works out a report, from a ranking that goes far enough for it.
-fn Report.new(
-  take run: Run,
-  ranking: Ranking,
-  query: Query,
-  by_line: Bool,
-  batches_replayed: Int,
-) -> Report {
-  proved require if by_line {
-    query.depth() <= ranking.exact_size
-      and every batch in run.ledger.batches { batch.line_totals is not none }
-  }
-
-  claim if succeeds {
-    identical(result.run, old run) and (result.breakdown is not none) == by_line
-  }
-
-  claim every losses: List<Loss>, sorted: List<Year> {
-    if succeeds
-        and result.run.is_true(losses, sorted)
-        and result.run.has_true_lines()
-        and ranking.is_top_of(result.run.ledger, sorted) {
-      result.is_exact(query, losses, sorted)
-    }
-  }
-
-  whole = Figures.new(run.ledger, ranking, query)
-  if not by_line {
-    return Report { run, figures: whole, breakdown: none, batches_replayed }
-  }
-
-  lines = Breakdown.new(run.ledger, run.settings.model, ranking, query)
-  prove every losses: List<Loss>, sorted: List<Year> {
-    if run.is_true(losses, sorted)
-        and run.has_true_lines()
-        and ranking.is_top_of(run.ledger, sorted) {
-      lines.adds_up_to(whole)
-    }
-  } by {
-    breakdown.exact_lines_add_up(
-      lines, whole, query, run.settings.model, run.settings.origin.seed, losses, sorted,
-    )
-  }
-
-  Report { run, figures: whole, breakdown: lines, batches_replayed }
-}
-
-// Answers a question about a finished run. Each replay that this takes is committed as it's made,
-// so it isn't needed again, even after a kill.
-pub fn report(path: Path, question: Question) -> Report {
-  claim if succeeds { result.answers(question) }
-
-  // A plain report does no work for the lines.
-  claim if not question.by_line {
-    Run.add_line_totals never called and Breakdown.new never called
-  }
-
-  // The model, the seed and the length are those of the run in this folder.
-  claim if succeeds {
-    any open(folder) returned saved {
-      is_locked_at(folder, path) and identical(saved.settings, result.run.settings)
-    }
-  }
-
-  // A report that isn't marked "so far" has every year of that run.
-  claim if succeeds {
-    result.run.so_far_of is none and result.run.ledger.is_finished()
-  }
-
-  // The replays go as deep as the question, and no deeper.
-  claim before Run.replay(run, _, size) {
-    any query: Query {
-      question.is_put_as(query, run.settings.years) and size == query.depth()
-    }
-  }
-
-  // Only a file that's untrue can lead to the panic below.
-  claim before Ranking.has_years(ranking, size) {
-    every losses: List<Loss>, sorted: List<Year> {
-      every open(_) returned saved {
-        if saved.draws(losses)
-            and saved.ledger.agrees_with(losses)
-            and is_sorted_run(sorted, losses) {
-          ranking.has_years(size)
-        }
-      }
-    }
-  }
-
-  (folder, _lock) = store.lock(path)
-  var run = open(folder)
-  query = run.query(question)
-  if question.by_line { run.check_sampler() }
-
-  // The tail's replays come first, since they add the line totals too.
-  var batches_replayed = run.replay(folder, query.depth())
-  if question.by_line { batches_replayed += run.add_line_totals(folder) }
-
-  // The replays have left a true run true.
-  prove if files_are_drawn_from(run.settings.model) {
-    run.has_true_lines() and every losses: List<Loss>, sorted: List<Year> {
-      if run.draws(losses) and is_sorted_run(sorted, losses) { run.ledger.records(losses) }
-    }
-  }
-
-  ranking = Ranking.new(run.ledger)
-  if not ranking.has_years(query.depth()) { panic("the search left a batch in doubt") }
-
-  Report.new(run, ranking, query, question.by_line, batches_replayed)
-}
-
-// Answers a question about the years so far, even while another process works on the run. It goes
-// by what the batches kept, and fails if exact figures would take a replay.
-pub fn report_so_far(path: Path, question: Question) -> Report {
-  claim if succeeds { result.answers(question) }
-
-  // It takes no lock, writes nothing, never sleeps and replays no batch.
-  claim never uses files except [files.read]
-  claim never uses Timer
-  claim Run.simulate never called and sampler.draw_span never called
-  claim if not question.by_line { Breakdown.new never called }
-
-  // It covers the years so far of the run in this folder, and is marked with that run's length.
-  claim if succeeds {
-    any open(folder) returned saved {
-      io.Folder.open_to_read(path) returned folder and result.run.is_start_of(saved)
-    }
-  }
-
-  // It says that too few years were kept only if they don't settle the question, and then it names
-  // the longest tail and list that they do.
-  claim every reach: Reach, losses: List<Loss>, sorted: List<Year> {
-    if fails Problem.too_few_kept(reach) {
-      any Run.so_far(_) returned run {
-        if run.is_true(losses, sorted) {
-          not run.query(question).is_settled(run.ledger, sorted, question.by_line)
-            and reach.is_limit_of(run.ledger, sorted, question.by_line)
-            and is_tail_kept(run.ledger, sorted, 1)
-        }
-      }
-    }
-  }
-
-  // It names --keep only if the worst year was discarded, so that they settle no question at all.
-  claim every losses: List<Loss>, sorted: List<Year> {
-    if fails Problem.worst_not_kept {
-      any Run.so_far(_) returned run {
-        if run.is_true(losses, sorted) {
-          not is_tail_kept(run.ledger, sorted, 1)
-            and every query: Query { not query.is_settled(run.ledger, sorted, question.by_line) }
-        }
-      }
-    }
-  }
-
-  // It answers no question that goes further.
-  claim every losses: List<Loss>, sorted: List<Year> {
-    if succeeds and result.run.is_true(losses, sorted) {
-      result.run.query(question).is_settled(result.run.ledger, sorted, question.by_line)
-    }
-  }
-
-  run = open(io.Folder.open_to_read(path)).so_far()
-  query = run.query(question)
-  if question.by_line {
-    run.check_sampler()
-    if run.ledger.batches.first_where(batch => batch.line_totals is none) is some(batch) {
-      fail Problem.no_line_totals(store.batch_name(batch))
-    }
-  }
-
-  ranking = Ranking.new(run.ledger)
-  if ranking.exact_size == 0 { fail Problem.worst_not_kept }
-  reach = Reach.new(ranking, question.by_line)
-  if not reach.covers(query) { fail Problem.too_few_kept(reach) }
-
-  Report.new(run, ranking, query, question.by_line, batches_replayed: 0)
-}
-
 // Cuts the run short, in memory, at its first year that isn't committed.
-fn Run.so_far(take self) -> Run {
+pub fn Run.so_far(take self) -> Run {
   claim succeeds == (old @ledger).counts(0)
   claim if succeeds {
     result.is_start_of(old self)
@@ -565,53 +325,8 @@ fn Run.so_far(take self) -> Run {
   Run { settings: Settings { ..whole, years: ledger.years }, ledger, so_far_of: whole.years }
 }
 
-// Draws a committed year again, with its `top` largest claims. The run needn't be finished.
-pub fn Run.open_year(self, number: YearNumber, top: Count) -> Opened {
-  claim (fails Problem.not_committed(_)) == not @ledger.counts(number - 1)
-
-  // It's the year that was asked for, from a build that draws the run's own years.
-  claim if succeeds {
-    @can_be_redrawn() and result.is_year(@settings.model, @settings.origin.seed, number - 1)
-  }
-
-  claim if succeeds {
-    any sampler.open_year(_, _, _, listed) returned drawn {
-      listed == top and identical(drawn, result)
-    }
-  }
-
-  // A kept year that comes out with another loss is refused.
-  claim every batch in @ledger.batches, kept in batch.kept {
-    if succeeds
-        and is_distinct(batch.kept)
-        and batch.span.start <= kept.index < batch.span.end
-        and kept.index == number - 1 {
-      result.year == kept
-    }
-  }
-
-  // No committed year of a true run is refused.
-  claim every losses: List<Loss> {
-    if @draws(losses)
-        and @ledger.agrees_with(losses)
-        and @can_be_redrawn()
-        and @ledger.counts(number - 1) {
-      succeeds
-    }
-  }
-
-  index = number - 1
-  batch = @ledger.batches.first_where(batch => batch.span.start <= index < batch.span.end)
-    else fail Problem.not_committed(number)
-  @check_sampler()
-
-  opened = sampler.open_year(@settings.model, @settings.origin.seed, index, top)
-  if not batch.allows(opened.year) { fail sampler.OtherLoss { index } }
-  opened
-}
-
 // Fails if this build would draw other years than the run's.
-fn Run.check_sampler(self) {
+pub fn Run.check_sampler(self) {
   claim succeeds == @can_be_redrawn()
 
   if @settings.origin.model_version != sampler.model_version(@settings.model) {
@@ -627,7 +342,7 @@ pub ReplayRefused is Shown {
 }
 
 // Replays and commits batches until the `size` worst years are kept. Returns how many it replayed.
-fn Run.replay(edit self, folder: io.Folder, size: Count) -> Int {
+pub fn Run.replay(edit self, folder: io.Folder, size: Count) -> Int {
   require size <= @ledger.years
   claim identical(@settings, old @settings) and @so_far_of == old @so_far_of
   claim if succeeds and (old @ledger).is_finished() { @ledger.is_finished() }
@@ -694,7 +409,7 @@ fn Run.replay(edit self, folder: io.Folder, size: Count) -> Int {
 }
 
 // Replays and commits the batches that were saved without line totals. Returns how many there were.
-fn Run.add_line_totals(edit self, folder: io.Folder) -> Int {
+pub fn Run.add_line_totals(edit self, folder: io.Folder) -> Int {
   claim identical(@settings, old @settings) and @so_far_of == old @so_far_of
 
   // Every batch then has its line totals, and nothing else about it has changed.
@@ -756,63 +471,6 @@ fn Run.replay_batch(edit self, folder: io.Folder, at: Size, quota: Quota) {
 
   @ledger.widen(at, batch) catch why { fail ReplayRefused { name: store.batch_name(batch), why } }
   as_cleanup(() => store.save_batch(folder, batch))
-}
-
-// Returns the batches whose ceilings don't rule them out, or that lack line totals which the
-// question needs. A report replays no others, and may replay fewer, since each replay can raise the
-// cutoff above more ceilings.
-pub fn Run.plan(self, question: Question) -> List<Size> {
-  claim every losses: List<Loss>, sorted: List<Year> {
-    if succeeds and @ledger.agrees_with(losses) and is_sorted_run(sorted, losses) {
-      depth = @query(question).depth()
-      result.is_empty()
-          == (is_tail_kept(@ledger, sorted, depth)
-            and every batch in @ledger.batches { not question.needs_lines_of(batch) })
-        and every at, batch in @ledger.batches {
-          if needs_replay(batch, sorted, depth) or question.needs_lines_of(batch) { result.has(at) }
-        }
-    }
-  }
-
-  for_tail = Set.of(tail.batches_in_doubt(@ledger, @query(question).depth()))
-  var listed = List<Size>()
-  for at, batch in @ledger.batches {
-    invariant every i in 0..at {
-      listed.has(i) == (for_tail.has(i) or question.needs_lines_of(@ledger.batches[i]))
-    }
-
-    invariant every i in listed { i < at }
-    invariant listed.is_empty() == every i in 0..at { not listed.has(i) }
-
-    if for_tail.has(at) or (question.by_line and batch.line_totals is none) { listed.push(at) }
-  }
-
-  listed
-}
-
-// Puts a question in numbers of years, or fails if the run can't answer it.
-fn Run.query(self, question: Question) -> Query {
-  // Nothing is reported from a run that lacks a year, and no tail that fits is refused.
-  claim succeeds
-    == (@ledger.is_finished()
-      and every width in question.tails { width.size(@ledger.years) <= @ledger.years })
-  claim if succeeds { question.is_put_as(result, @ledger.years) }
-
-  years = @ledger.years
-  if not @ledger.gaps().is_empty() { fail Problem.unfinished(@ledger.years_done(), years) }
-
-  query = Query {
-    top: min(question.top, years),
-    tail_sizes: question.tails.map(width => width.size(years)),
-  }
-
-  size = query.depth()
-  if size <= years { return query }
-  fail if @so_far_of is none {
-    Problem.too_wide(size, years)
-  } else {
-    Problem.too_wide_so_far(size, years)
-  }
 }
 
 // The batch is marked with the version that this build gives the model, and not with the saved one,

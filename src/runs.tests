@@ -1,7 +1,10 @@
 import file_details
 import system { FakeDisk }
 import ./model
+import ./one_year
 import ./plain
+import ./questions { Question }
+import ./reports { report, report_so_far }
 
 const example: [u8] = embed "../examples/alpine.json"
 const whole_run = Question { top: 30, tails: [] }
@@ -48,7 +51,7 @@ test "a build that draws differently can report what was kept, but can't replay"
   expect report("r", Question { top: 2, tails: [] }).figures.ranked == run.ledger.batches[0].kept
   expect report("r", whole_run) fails ReplayRefused { why: :other_version, .. }
   expect report("r", by_line(top: 1, tail: 1)) fails Conflict.other_sampler
-  expect open(folder()).open_year(1, 10) fails Conflict.other_sampler
+  expect one_year.open(open(folder()), 1, 10) fails Conflict.other_sampler
   expect report_so_far("r", Question { top: 2, tails: [] }) succeeds
   expect report_so_far("r", by_line(top: 1, tail: 1)) fails Conflict.other_sampler
 }
@@ -69,8 +72,8 @@ test "a kept year that gives another loss isn't opened" {
   batch.kept[1].loss += each(-1, 1)
   store.save_batch(folder(), batch)
   altered = batch.kept[1].index
-  expect open(folder()).open_year(batch.kept[0].index + 1, 10).year == batch.kept[0]
-  expect open(folder()).open_year(altered + 1, 10) fails sampler.OtherLoss { index: altered }
+  expect one_year.open(open(folder()), batch.kept[0].index + 1, 10).year == batch.kept[0]
+  expect one_year.open(open(folder()), altered + 1, 10) fails sampler.OtherLoss { index: altered }
 }
 
 test "a replay for the line totals has to agree with its saved batch too" {
@@ -84,7 +87,7 @@ test "a replay for the line totals has to agree with its saved batch too" {
 test "a run that was made too long can be cut back to what's committed" {
   run = small_run()
   store.save_settings(folder(), Settings { ..run.settings, years: 1_000_000 })
-  expect report("r", whole_run) fails Problem.unfinished(30, 1_000_000)
+  expect report("r", whole_run) fails questions.Problem.unfinished(30, 1_000_000)
   expect advance("r", Request { years: 30 }).1 == 0
   expect report("r", whole_run).figures.ranked.size == 30
 }
