@@ -80,7 +80,7 @@ spec fn is_own(folder: io.Folder) -> Bool {
 type Command =
   | run(folder: cli.File, RunOptions)  // start, resume or extend the run in a folder
   // print the worst years, after any replays that they need
-  | report(folder: cli.File, ReportOptions)
+  | report(folder: cli.File, TailOptions, ReportOptions)
   | plan(folder: cli.File, TailOptions)  // list the batches that a report may replay
   | status(folder: cli.File)  // show how far a run has come
   | year(folder: cli.File, number: YearNumber, YearOptions)  // show one year's lines and claims
@@ -100,13 +100,9 @@ data TailOptions {
   by_line: Bool,    // show what each line of business adds to the mean and to each tail
 }
 
-// The same as TailOptions, with one more that `plan` doesn't take.
+// What `report` takes besides those, and `plan` doesn't.
 data ReportOptions {
-  // a tail to measure, such as 0.5% or 200 years (1%, 0.5% and 0.1% if there's none)
-  tail: List<Width>,
-  top: Count = 10,  // how many of the worst years to list
-  by_line: Bool,    // show what each line of business adds to the mean and to each tail
-  so_far: Bool,     // take an early look at an unfinished or busy run, with no replays
+  so_far: Bool,  // take an early look at an unfinished or busy run, with no replays
 }
 
 data YearOptions {
@@ -115,7 +111,7 @@ data YearOptions {
 
 Command is cli.Cli
 TailOptions is cli.Cli { tail as "--tail WIDTH" }
-ReportOptions is cli.Cli { tail as "--tail WIDTH" }
+ReportOptions is cli.Cli
 RunOptions is cli.Cli
 YearOptions is cli.Cli
 
@@ -171,14 +167,6 @@ fn TailOptions.question(self) -> Question {
   }
 }
 
-fn ReportOptions.question(self) -> Question {
-  claim result.top == @top and result.by_line == @by_line
-  claim result.tails == @tail or (@tail.is_empty() and result.tails == widths.usual)
-  claim not result.tails.is_empty()
-
-  TailOptions { tail: @tail, top: @top, by_line: @by_line }.question()
-}
-
 fn report(folder: Path, question: Question) -> Text {
   answer = reports.report(folder, question)
   Log.line("replayed {answer.batches_replayed} of {answer.run.ledger.batches.size} batches")
@@ -202,8 +190,8 @@ fn year(folder: Path, number: YearNumber, top: Count) -> Text {
 fn perform(command: Command) {
   // A report is laid out from the answer to what the command line asked.
   claim before display.report(shown, answer) {
-    command is :report(folder, options)
-      and shown == options.question()
+    command is :report(folder, tails, options)
+      and shown == tails.question()
       and if options.so_far {
         any reports.report_so_far(from, asked) returned given {
           from == folder.path() and asked == shown and identical(given, answer)
@@ -238,14 +226,15 @@ fn perform(command: Command) {
   }
 
   // An early look calls none of the functions that lock or change a folder.
-  claim if command is :report(_, options) and options.so_far {
+  claim if command is :report(_, _, options) and options.so_far {
     io.make_folders never called and store.lock never called and io.Folder.save never called
   }
 
   output = match command {
     :run(folder, options) => run(folder.path(), options)
-    :report(folder, options) if options.so_far => report_so_far(folder.path(), options.question())
-    :report(folder, options) => report(folder.path(), options.question())
+    :report(folder, tails, options) if options.so_far =>
+      report_so_far(folder.path(), tails.question())
+    :report(folder, tails, _) => report(folder.path(), tails.question())
     :plan(folder, options) => plan(folder.path(), options.question())
     :status(folder) => display.status(runs.open(io.Folder.open_to_read(folder.path())))
     :year(folder, number, options) => year(folder.path(), number, options.top)
