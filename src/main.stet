@@ -16,35 +16,7 @@ import ./store { BatchYears }
 import ./widths { Width }
 import ./years { Count, Index, YearNumber }
 
-// A batch is saved only after the ledger has let it in, and files are written only after the
-// folder's lock was taken.
-claim before store.save_batch(_, saved) {
-  Ledger.add(_, saved) returned _ or Ledger.widen(_, _, saved) returned _
-}
-
-// Whatever is saved is true of the model and the seed that it's marked with.
-claim before store.save_batch(_, saved) {
-  any sampler.model_version(model) returned version {
-    version == saved.origin.model_version and runs.is_drawn_from(saved, model)
-  }
-}
-
-claim before store.save_batch(folder, _) { is_locked(folder) }
-claim before store.save_settings(folder, _) { is_locked(folder) }
-
-spec fn is_locked(folder: io.Folder) -> Bool {
-  any store.lock(_) returned locked { locked.0 == folder }
-}
-
-// What a writer goes by was read after it took the lock.
-claim before store.save_batch(folder, _) {
-  after store.lock(_) returned _ { store.read(folder) returned _ }
-}
-
-claim before store.save_settings(folder, _) {
-  after store.lock(_) returned _ { store.read(folder) returned _ }
-}
-
+// Only these functions change files, so there's no way around the claims about them.
 claim never uses files except [
   files.read,
   io.make_folders,
@@ -53,8 +25,8 @@ claim never uses files except [
   store.save_settings,
 ]
 
-// A path may come to name another run's folder. So a command opens just one folder to edit, and
-// from then on makes every change through that.
+// That list lets off all that the store's functions call, so this one limits how they do it. They
+// go through an open folder, since a path may come to name another run's.
 claim never uses files except [
   files.read,
   io.make_folders,
@@ -65,15 +37,35 @@ claim never uses files except [
   io.Folder.sync,
 ]
 
-claim before io.make_folders(_, _) { io.Folder.open_to_edit never called }
+// A command opens just one folder to edit, and makes none after that.
 claim before io.Folder.open_to_edit(_) { io.Folder.open_to_edit never called }
-claim before io.Folder.save(folder, _, _, _, _) { is_own(folder) }
+claim before io.make_folders(_, _) { io.Folder.open_to_edit never called }
 
-// It removes nothing but a save's temporary files.
-claim before io.Folder.remove(folder, name, _) { is_own(folder) and name.ends_with(".saving~") }
-
-spec fn is_own(folder: io.Folder) -> Bool {
+// Whether this is that folder, and the command has taken its lock.
+spec fn is_locked(folder: io.Folder) -> Bool {
   io.Folder.open_to_edit(_) returned folder and io.Folder.lock(folder, shared: false) returned _
+}
+
+// A file is saved only in the locked folder, and only once that's been read under the lock.
+claim before io.Folder.save(folder, _, _, _, _) {
+  is_locked(folder)
+    and store.lock(_) returned (folder, _)
+    and after store.lock(_) returned _ { store.read(folder) returned _ }
+}
+
+// Nothing is removed but that folder's temporary files.
+claim before io.Folder.remove(folder, name, _) { is_locked(folder) and name.ends_with(".saving~") }
+
+// A batch is saved only after the ledger has let it in.
+claim before store.save_batch(_, saved) {
+  Ledger.add(_, saved) returned _ or Ledger.widen(_, _, saved) returned _
+}
+
+// It's true of the model and the seed that it's marked with.
+claim before store.save_batch(_, saved) {
+  any sampler.model_version(model) returned version {
+    version == saved.origin.model_version and runs.is_drawn_from(saved, model)
+  }
 }
 
 // Simulates years of insurance losses, and reports the worst of them exactly.

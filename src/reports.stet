@@ -3,7 +3,7 @@ import io
 import ./breakdown { Breakdown }
 import ./figures { Figures, Query, Reach, are_exact }
 import ./questions { Question }
-import ./runs { Run, files_are_drawn_from, is_locked_at, open }
+import ./runs { Run, files_are_drawn_from, open }
 import ./sampler
 import ./store
 import ./tail { Ranking, is_sorted_run, is_tail_kept }
@@ -66,7 +66,7 @@ pub fn report(path: Path, question: Question) -> Report {
   // The model, the seed and the length are those of the run in this folder.
   claim if succeeds {
     any open(folder) returned saved {
-      is_locked_at(folder, path) and identical(saved.settings, result.run.settings)
+      store.lock(path) returned (folder, _) and identical(saved.settings, result.run.settings)
     }
   }
 

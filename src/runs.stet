@@ -87,10 +87,6 @@ pub spec fn Run.can_be_redrawn(self) -> Bool {
   @settings.origin.model_version == sampler.model_version(@settings.model)
 }
 
-pub spec fn is_locked_at(folder: io.Folder, path: Path) -> Bool {
-  any store.lock(named) returned locked { named == path and locked.0 == folder }
-}
-
 // Reads a run as it stands, even while another process works on it.
 pub fn open(folder: io.Folder) -> Run {
   claim if succeeds { result.so_far_of is none }

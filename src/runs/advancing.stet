@@ -38,7 +38,7 @@ pub fn advance(path: Path, request: Request) -> (Run, Int) {
   // is.
   claim if succeeds {
     any store.read(folder) returned contents {
-      is_locked_at(folder, path)
+      store.lock(path) returned (folder, _)
         and identical(result.0.settings, settings.decide(contents.settings, request))
     }
   }
