@@ -71,7 +71,8 @@ pub spec fn Run.is_start_of(self, whole: Run) -> Bool {
 }
 
 // Whether every batch that was read from the disk is true of this model. It's all that the claims
-// below take on trust, and main.stet proves that every batch is true when it's saved.
+// about a run's figures take on trust, and main.stet proves that every batch is true when it's
+// saved.
 pub spec fn files_are_drawn_from(model: Model) -> Bool {
   every store.read(_) returned contents {
     every batch in contents.batches { is_drawn_from(batch, model) }

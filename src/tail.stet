@@ -78,12 +78,6 @@ pub fn Ranking.new(ledger: Ledger) -> Ranking {
   worst = worst_kept(ledger, least)
   exact_size = worst.partition_point(year => not is_under(year, ceiling))
 
-  proof count_same(
-    ledger.batches.flat_map(batch => batch.kept),
-    year => year.loss >= least,
-    year => reaches_every_ceiling(year, ledger),
-  )
-
   prove every losses: List<Loss>, sorted: List<Year> {
     if ledger.records(losses) and is_sorted_run(sorted, losses) {
       worst[..exact_size].is_prefix_of(sorted)
@@ -93,10 +87,8 @@ pub fn Ranking.new(ledger: Ledger) -> Ranking {
         and not is_tail_kept(ledger, sorted, exact_size + 1)
     }
   } by {
-    prove is_ranked(worst) and every year in worst { sorted.has(year) }
     prove every year in sorted { worst.has(year) or is_under(year, ceiling) } by {
       prove ledger.counts(year.index)
-      prove any batch in ledger.batches { batch.kept.has(year) or is_under(year, batch.ceiling) }
     }
 
     ceiling_comes_next(worst, exact_size, ceiling, sorted)
