@@ -130,23 +130,24 @@ pub fn batches_in_doubt(ledger: Ledger, size: Count) -> List<Size> {
     kept_years_give_a_fair_cutoff(known, ledger, losses, sorted, size)
   }
 
+  not_ruled_out(ledger.batches, cutoff)
+}
+
+// `cutoff` is the last year of the tail going by the kept years, or none if too few were kept.
+fn not_ruled_out(batches: [Batch], cutoff: Year?) -> List<Size> {
+  claim every at in 0..batches.size { result.has(at) == not is_irrelevant(batches[at], cutoff) }
+  claim every at in result { at < batches.size }
+  claim result.is_empty() == every batch in batches { is_irrelevant(batch, cutoff) }
+
   var in_doubt = List<Size>()
-  for at, batch in ledger.batches {
-    invariant every i in 0..at {
-      in_doubt.has(i) == not is_irrelevant(ledger.batches[i], cutoff)
-    }
-
-    invariant every i in in_doubt { i < at }
-    invariant in_doubt.is_empty() == every i in 0..at { is_irrelevant(ledger.batches[i], cutoff) }
-
+  for at, batch in batches {
     if not is_irrelevant(batch, cutoff) { in_doubt.push(at) }
   }
 
   in_doubt
 }
 
-// Whether a batch's ceiling proves that it discarded no year of the tail. `cutoff` is the last year
-// of the tail going by the kept years, or none if too few were kept.
+// Whether a batch's ceiling proves that it discarded no year of the tail.
 fn is_irrelevant(batch: Batch, cutoff: Year?) -> Bool {
   ceiling = batch.ceiling else return true
   cutoff is some(last) and last.outranks(ceiling)
@@ -187,7 +188,7 @@ fn worst_kept(ledger: Ledger, least: Loss) -> List<Year> {
   claim if every batch in ledger.batches { keeps_its_own(batch) } { is_ranked(result) }
 
   var years = kept_years(ledger)
-  years.retain(year => year.loss >= least)
+  if least > 0 { years.retain(year => year.loss >= least) }
   sort_worst_first(edit years)
   years
 }
